@@ -1,0 +1,128 @@
+// One seal's way through the trial: when it's checked for leaks, and how it ends.
+import json { Json }
+import ./protocol { Status }
+import ./wear { Wear }
+
+pub type Strokes = u32 where it >= 1
+
+pub data Rules is Json {
+  target_strokes: Strokes,
+  check_every_strokes: Strokes,
+  max_leak_ml_per_minute: u32,
+}
+
+pub type State = waiting | on_rig | survived | leaked | rig_fault
+
+pub State is Json
+
+pub type Specimen {
+  pub readonly label: Text,
+  pub readonly state: State = :waiting,
+  pub readonly rig: Text? = none,
+  pub readonly wear: Wear,
+  pub readonly sound_at: Int = 0,  // its confirmed strokes at the last leak check that it passed
+}
+  claim 0 <= @sound_at <= @wear.confirmed
+  claim (@state is :waiting) == (@rig is none)
+
+pub Specimen is Json
+
+pub fn Specimen.new(label: Str) -> Specimen { Specimen { label, wear: Wear.new() } }
+
+pub fn Specimen.is_on(self, rig: Str) -> Bool { @state is :on_rig and @rig == rig }
+
+pub fn Specimen.is_unfinished(self) -> Bool { @state is :waiting | :on_rig }
+
+// A seal that leaks after a counter reset may have gone past its target first.
+pub fn Specimen.surely_missed_target(self, rules: Rules) -> Bool {
+  @state is :leaked and @wear.at_most() <= rules.target_strokes
+}
+
+// Returns how many more strokes have to be confirmed before the next leak check.
+pub fn Specimen.strokes_until_check(self, rules: Rules) -> u32 {
+  // It's never sent past the target, or for longer than the interval without a check.
+  claim result == 0 or @wear.confirmed + result <= rules.target_strokes
+  claim result == 0 or @wear.confirmed + result <= @sound_at + rules.check_every_strokes
+
+  interval = Int(rules.check_every_strokes)
+  var check_at = min((@sound_at / interval + 1) * interval, rules.target_strokes)
+
+  // With strokes in doubt, an extra check comes at the last count that can't be past the target.
+  // Without it, no leak in the final interval could be held against the design.
+  last_sure_count = rules.target_strokes - @wear.unconfirmed
+  if last_sure_count > @sound_at { check_at = min(check_at, last_sure_count) }
+
+  if @wear.confirmed >= check_at { 0 } else { u32(check_at - @wear.confirmed) }
+}
+
+pub fn Specimen.assign(edit self, rig: Str) {
+  require @state is :waiting
+
+  @rig = rig
+  @state = :on_rig
+}
+
+// A specimen that was never seen fitted hasn't been pumped, so it can still go to another rig.
+pub fn Specimen.stop_for_rig_fault(edit self) {
+  require @state is :on_rig
+  claim @state is :waiting | :rig_fault and @wear == old @wear
+
+  if @wear.session is none {
+    @rig = none
+    @state = :waiting
+  } else {
+    @state = :rig_fault
+  }
+}
+
+// Takes in a status from the rig that this specimen is assigned to.
+pub fn Specimen.observe(edit self, status: Status, rules: Rules) {
+  require @state is :on_rig
+
+  // Nothing is counted from a rig that has a fault, or that holds another specimen.
+  claim if status.fault is not none or status.specimen != @label {
+    @state is not :leaked | :survived and @wear == old @wear and @sound_at == old @sound_at
+  }
+
+  // A seal fails only by a leak that was measured at the present count.
+  claim if @state is :leaked {
+    status.check is some(check)
+      and check.strokes == @wear.seen
+      and check.leak_ml_per_minute > rules.max_leak_ml_per_minute
+      and @sound_at == old @sound_at
+  }
+
+  // Only a passed check shows that it's sound, and it survives only if that was at the target.
+  claim if @sound_at != old @sound_at or @state is :survived {
+    @sound_at == @wear.confirmed
+      and status.check is some(check)
+      and check.strokes == @wear.seen
+      and check.leak_ml_per_minute <= rules.max_leak_ml_per_minute
+  }
+
+  claim if @state is :survived { @wear.confirmed >= rules.target_strokes }
+
+  if status.fault is not none { return @stop_for_rig_fault() }
+  if status.specimen != @label { return }
+  if @wear.is_miscount(status.reading()) { return @stop_for_rig_fault() }
+
+  @wear.record(status.reading())
+  if @strokes_until_check(rules) > 0 { return }
+  leak = status.leak() else return
+  if leak > rules.max_leak_ml_per_minute {
+    @state = :leaked
+  } else {
+    @sound_at = @wear.confirmed
+    if @sound_at >= rules.target_strokes { @state = :survived }
+  }
+}
+
+// Orders as many strokes as are allowed, and returns the count to stop at, or none if a leak check
+// has to come first.
+pub fn Specimen.order_strokes(edit self, rules: Rules, strokes_ahead: Strokes) -> Int? {
+  claim @state == old @state and @wear.confirmed == old @wear.confirmed
+  claim if result is some(stop_at) { @wear.seen < stop_at <= @wear.ordered }
+
+  strokes = min(@strokes_until_check(rules), strokes_ahead)
+  if strokes == 0 { none } else { @wear.order(strokes) }
+}
