@@ -1,0 +1,44 @@
+// A design's verdict, which is worked out from its specimens and never stored.
+import json { Json }
+import ./specimen { Rules, Specimen }
+
+pub type Needed = Size where it >= 1
+
+pub data Design is Json { name: Text, survivors_needed: Needed, specimens: List<Specimen> }
+
+// An `inconclusive` design can't pass, but its seals' own failures weren't enough to show that.
+pub type Verdict = undecided | passed | failed | inconclusive
+
+pub fn Design.survivors(self) -> Size { @specimens.count(each => each.state is :survived) }
+
+pub fn Design.remaining(self) -> Size { @specimens.count(each => each.is_unfinished()) }
+
+pub fn Design.is_undecided(self) -> Bool {
+  @survivors() < @survivors_needed <= @survivors() + @remaining()
+}
+
+pub fn Design.verdict(self, rules: Rules, is_past_deadline: Bool) -> Verdict {
+  claim (result is :passed)
+    == (@specimens.count(each => each.state is :survived) >= @survivors_needed)
+
+  // Before the deadline, it's dropped exactly when its remaining specimens couldn't save it.
+  claim if not is_past_deadline {
+    (result is :failed | :inconclusive)
+      == (@specimens.count(each => each.state is not :leaked | :rig_fault) < @survivors_needed)
+  }
+
+  // It's called failed only if it would have fallen short with perfect rigs and endless time.
+  claim if result is :failed {
+    @specimens.count(each => each.state is not :leaked) < @survivors_needed
+  }
+
+  claim (result is :undecided) == (@is_undecided() and not is_past_deadline)
+
+  if @survivors() >= @survivors_needed { return :passed }
+  if @is_undecided() {
+    return if is_past_deadline { :inconclusive } else { :undecided }
+  }
+
+  not_ruled_out = @specimens.count(each => not each.surely_missed_target(rules))
+  if not_ruled_out < @survivors_needed { :failed } else { :inconclusive }
+}
