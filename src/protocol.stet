@@ -1,4 +1,4 @@
-// What a rig's controller tells the worker.
+// What a rig's controller and the worker tell each other.
 import json { Json }
 import ./wear { Reading }
 
@@ -23,3 +23,6 @@ pub fn Status.leak(self) -> u32? {
   check = try @check
   if check.strokes == @strokes and not @is_pumping { check.leak_ml_per_minute } else { none }
 }
+
+// Every order is safe to repeat. `pump` holds the count to stop at, and not a number to add.
+pub type Order = fit(label: Text) | pump(stop_at: Int) | check | stop

@@ -1,0 +1,119 @@
+// The whole state of a trial, and the choice of each rig's next order. It uses no ports.
+import json { Json }
+import ./design { Design }
+import ./protocol { Order, Status }
+import ./specimen { Rules, Specimen, Strokes }
+
+pub type Trial {
+  pub readonly rules: Rules,
+  pub readonly designs: List<Design>,
+  // The session in which each rig last miscounted. It gets no work until it has been restarted,
+  // or it would spoil one specimen after another.
+  miscounted: Map<Text, Text> = Map(),
+}
+
+pub Trial is Json
+
+data Place { design: Size, specimen: Size }
+
+pub fn Trial.new(rules: Rules, take designs: List<Design>) -> Trial { Trial { rules, designs } }
+
+pub fn Trial.undecided_count(self) -> Size { @designs.count(each => each.is_undecided()) }
+
+// Returns why this rig can't be given work, or none if it can.
+pub fn Trial.fault_of(self, status: Status) -> Text? {
+  if @miscounted.get(status.rig) == status.session {
+    return "its counter can't be trusted, so restart it"
+  }
+
+  status.fault
+}
+
+// A specimen of a decided design is left as it is, and no longer holds its rig.
+fn Trial.place_on(self, rig: Str) -> Place? {
+  claim if result is some(place) {
+    place.design < @designs.size
+      and @designs[place.design].is_undecided()
+      and place.specimen < @designs[place.design].specimens.size
+      and @designs[place.design].specimens[place.specimen].is_on(rig)
+  }
+
+  for index, candidate in @designs {
+    if candidate.is_undecided()
+        and candidate.specimens.find_where(each => each.is_on(rig)) is some(at) {
+      return Place { design: index, specimen: at }
+    }
+  }
+
+  none
+}
+
+fn wants_a_rig(candidate: Design) -> Bool {
+  candidate.is_undecided() and candidate.specimens.any(each => each.state is :waiting)
+}
+
+fn turns_on(candidate: Design, rig: Str) -> Size {
+  candidate.specimens.count(each => each.rig == rig)
+}
+
+fn started(candidate: Design) -> Size { candidate.specimens.count(each => each.rig is not none) }
+
+// Chooses the design that this rig has had least often, so that a harsh or gentle rig doesn't
+// decide one design's verdict. A tie goes to the one with the fewest specimens started.
+fn Trial.next_design_for(self, rig: Str) -> Size? {
+  claim (result is not none) == any candidate in @designs { wants_a_rig(candidate) }
+  claim if result is some(chosen) {
+    chosen < @designs.size and wants_a_rig(@designs[chosen]) and every other in @designs {
+      if wants_a_rig(other) { turns_on(@designs[chosen], rig) <= turns_on(other, rig) }
+    }
+  }
+
+  best =
+    try @designs.find_min_by(each => (not wants_a_rig(each), turns_on(each, rig), started(each)))
+  if wants_a_rig(@designs[best]) { best } else { none }
+}
+
+fn Trial.assign_next(edit self, rig: Str) -> Order {
+  index = @next_design_for(rig) else return :stop
+  edit next = @designs[index].specimens.first_where(each => each.state is :waiting)
+    else panic("a design that wants a rig has a waiting specimen")
+  next.assign(rig)
+  :fit(next.label)
+}
+
+// Takes in a rig's status, and returns what the rig should do now.
+pub fn Trial.step(edit self, status: Status, strokes_ahead: Strokes) -> Order {
+  // A design that has its verdict never changes again.
+  claim @rules == old @rules and @designs.size == old @designs.size
+  claim every index, was in old @designs {
+    if not was.is_undecided() { @designs[index] == was }
+  }
+
+  // A rig that reports a fault is stopped, and adds nothing to any design's failures.
+  claim if status.fault is not none {
+    result is :stop
+      and every index, was in old @designs { failures(@designs[index]) == failures(was) }
+  }
+
+  // A healthy rig is left idle only if no undecided design has a specimen waiting.
+  claim if result is :stop and @fault_of(status) is none {
+    every candidate in @designs { not wants_a_rig(candidate) }
+  }
+
+  if @place_on(status.rig) is some(place) {
+    edit held = @designs[place.design].specimens[place.specimen]
+    if status.specimen == held.label and held.wear.is_miscount(status.reading()) {
+      @miscounted[status.rig] = status.session
+    }
+
+    held.observe(status, @rules)
+    if held.state is :on_rig {
+      if status.specimen != held.label { return :fit(held.label) }
+      return :pump(held.order_strokes(@rules, strokes_ahead) else return :check)
+    }
+  }
+
+  if @fault_of(status) is none { @assign_next(status.rig) } else { :stop }
+}
+
+spec fn failures(of: Design) -> Int { of.specimens.count(each => each.state is :leaked) }
