@@ -1,3 +1,4 @@
+import ./lab { Lab }
 import ./protocol { Check }
 
 const one_check = Rules { target_strokes: 10, check_every_strokes: 10, max_leak_ml_per_minute: 0 }
@@ -74,4 +75,64 @@ test "a rig that has miscounted gets no work until it's restarted" {
   _ = trial.step(holding("north", "A1", 0), 100)
   for _ in 0..2 { expect trial.step(holding("north", "A1", 11), 100) == :stop }
   expect trial.step(empty("north"), 100) == :fit("A2")
+}
+
+type RigName = north | south
+type Life = Int where 0 <= it <= 16
+type FewStrokes = Int where 1 <= it <= 6
+
+type Event =
+  | work(FewStrokes)  // both rigs are served, and then pump
+  | order_is_held(RigName)
+  | held_order_arrives
+  | power_cut(RigName)
+  | breakdown(RigName)
+  | repair(RigName)
+
+fn serve_both(edit trial: Trial, edit rigs: Lab) {
+  for rig in RigName.all {
+    status = rigs.status(rig.name)
+    _ = rigs.obey(rig.name, status.session, trial.step(status, 3))
+  }
+}
+
+test "whatever happens to the rigs, the results are true to the seals" (
+  lives: [Life; 6],
+  events: List<Event>,
+) {
+  rules = Rules { target_strokes: 10, check_every_strokes: 4, max_leak_ml_per_minute: 5 }
+  var trial = Trial.new(rules, trial_of(["A", "B"], 2).designs)
+  labels: [Str] = ["A1", "A2", "A3", "B1", "B2", "B3"]
+  var rigs = Lab.new(["north", "south"], List.filled_by(6, i => (labels[i], Int(lives[i]))))
+  var held = List<(Status, Order)>()
+
+  // Generated lists are short, so the events are repeated to reach the later part of the trial.
+  for event in events + events + events {
+    match event {
+      :work(strokes) => {
+        serve_both(edit trial, edit rigs)
+        rigs.pump(strokes)
+      }
+      :order_is_held(rig) =>
+        held.push((rigs.status(rig.name), trial.step(rigs.status(rig.name), 3)))
+      :held_order_arrives => if held.pop() is some((status, order)) {
+        _ = rigs.obey(status.rig, status.session, order)
+      }
+      :power_cut(rig) => rigs.cut_power(rig.name)
+      :breakdown(rig) => rigs.break_down(rig.name)
+      :repair(rig) => rigs.repair(rig.name)
+    }
+
+    serve_both(edit trial, edit rigs)
+    rigs.pump(1)
+  }
+
+  for rig in RigName.all { rigs.repair(rig.name) }
+  for _ in 0..100 {
+    serve_both(edit trial, edit rigs)
+    rigs.pump(3)
+  }
+
+  expect trial.undecided_count() == 0 and trial.miscounted.is_empty()
+  rigs.expect_truth_of(trial)
 }
