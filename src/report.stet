@@ -1,0 +1,95 @@
+// Puts a trial into words.
+import unicode
+import ./design { Design }
+import ./specimen { Rules, Specimen }
+import ./trial { Trial }
+
+// Why a design's unfinished specimens are unfinished.
+type Reason = in_progress | not_needed | deadline
+
+fn progress(seal: Specimen) -> Text {
+  confirmed = "{seal.wear.confirmed.with_commas()} confirmed strokes"
+  if seal.sound_at == 0 { return "{confirmed}, not checked" }
+  "{confirmed}, sound at {seal.sound_at.with_commas()}"
+}
+
+fn outcome(seal: Specimen, rules: Rules, reason: Reason) -> Text {
+  match seal.state {
+    :survived => "survived {seal.wear.confirmed.with_commas()} strokes"
+    :leaked => {
+      range = "{seal.sound_at.with_commas()} and {seal.wear.at_most().with_commas()}"
+      doubt = if seal.surely_missed_target(rules) { "" } else { ", perhaps past the target" }
+      "failed between {range} strokes{doubt}"
+    }
+    :rig_fault => "stopped by a rig fault: {progress(seal)}"
+    :waiting | :on_rig => unfinished_outcome(seal, reason)
+  }
+}
+
+fn unfinished_outcome(seal: Specimen, reason: Reason) -> Text {
+  was_fitted = seal.wear.session is not none
+  match reason {
+    :in_progress if was_fitted => "running: {progress(seal)}"
+    :in_progress => if seal.state is :waiting { "waiting for a rig" } else { "to be fitted" }
+    :not_needed => if was_fitted { "no longer needed: {progress(seal)}" } else { "not needed" }
+    :deadline if was_fitted => "stopped by the deadline: {progress(seal)}"
+    :deadline => "not started by the deadline"
+  }
+}
+
+fn section(tried: Design, rules: Rules, is_past_deadline: Bool) -> Text {
+  reason: Reason = if not tried.is_undecided() {
+    :not_needed
+  } else if is_past_deadline {
+    :deadline
+  } else {
+    :in_progress
+  }
+
+  rows: List<List<Text>> =
+    tried.specimens.map(seal => ["  {seal.label}", seal.rig else "-", outcome(seal, rules, reason)])
+  verdict = tried.verdict(rules, is_past_deadline).name
+  tally = "{tried.survivors()} of {tried.specimens.size} survived, {tried.survivors_needed} needed"
+  "{tried.name}: {verdict} ({tally})\n{unicode.format_table(rows, [])}"
+}
+
+pub fn text(results: Trial, is_past_deadline: Bool) -> Text {
+  var report = "Target: {Int(results.rules.target_strokes).with_commas()} strokes\n"
+  for tried in results.designs {
+    report.add("\n{section(tried, results.rules, is_past_deadline)}")
+  }
+
+  report
+}
+
+// Returns a line for the log about each thing that one step has changed, apart from mere pumping.
+pub fn news(before: Trial, after: Trial) -> List<Text> {
+  var lines = List<Text>()
+  for index, tried in after.designs {
+    was = before.designs[index]
+    for at, seal in tried.specimens {
+      if change_in(was.specimens[at], seal, after.rules) is some(change) {
+        lines.push("{seal.label}: {change}")
+      }
+    }
+
+    if was.is_undecided() and not tried.is_undecided() {
+      lines.push("{tried.name}: {tried.verdict(after.rules, is_past_deadline: false).name}")
+    }
+  }
+
+  lines
+}
+
+fn change_in(was: Specimen, seal: Specimen, rules: Rules) -> Text? {
+  if seal.state != was.state {
+    if seal.state is :on_rig and seal.rig is some(rig) { return "fit it in rig {rig}" }
+    return outcome(seal, rules, :in_progress)
+  }
+
+  if seal.sound_at != was.sound_at { return "sound at {seal.sound_at.with_commas()} strokes" }
+  if was.wear.session is none or seal.wear.session == was.wear.session { return none }
+
+  lost = seal.wear.unconfirmed - was.wear.unconfirmed
+  "the counter was reset, so up to {lost.with_commas()} strokes aren't counted"
+}

@@ -1,0 +1,91 @@
+import ./lab { Lab }
+
+// A trial on the rigs north and south, and all of its news.
+type Story { results: Trial, rigs: Lab, log: List<Text> = [] }
+
+fn Story.new(lives: [(Str, Int)], survivors_needed: design.Needed) -> Story {
+  rules = Rules { target_strokes: 2000, check_every_strokes: 1000, max_leak_ml_per_minute: 5 }
+  specimens = lives.map(((label, _)) => Specimen.new(label))
+  Story {
+    results: Trial.new(rules, [Design { name: "Leather", survivors_needed, specimens }]),
+    rigs: Lab.new(["north", "south"], lives),
+  }
+}
+
+fn Story.play(edit self, rounds: Int) {
+  for _ in 0..rounds {
+    for rig in ["north", "south"] {
+      before = copy @results
+      status = @rigs.status(rig)
+      _ = @rigs.obey(rig, status.session, @results.step(status, 500))
+      @log.append(news(before, @results))
+    }
+
+    @rigs.pump(500)
+  }
+}
+
+test "unfinished specimens are told apart from failures, before the deadline and after it" {
+  var story = Story.new([("L1", 9999), ("L2", 9999), ("L3", 9999), ("L4", 9999)], 2)
+  story.play(5)
+  story.rigs.break_down("south")
+  story.play(1)
+  expect text(story.results, false) == """
+    Target: 2,000 strokes
+
+    Leather: undecided (0 of 4 survived, 2 needed)
+      L1  north  running: 1,500 confirmed strokes, sound at 1,000
+      L2  south  stopped by a rig fault: 1,000 confirmed strokes, sound at 1,000
+      L3  -      waiting for a rig
+      L4  -      waiting for a rig
+
+    """
+  expect text(story.results, true) == """
+    Target: 2,000 strokes
+
+    Leather: inconclusive (0 of 4 survived, 2 needed)
+      L1  north  stopped by the deadline: 1,500 confirmed strokes, sound at 1,000
+      L2  south  stopped by a rig fault: 1,000 confirmed strokes, sound at 1,000
+      L3  -      not started by the deadline
+      L4  -      not started by the deadline
+
+    """
+}
+
+test "a failure's range is widened by the strokes that a reset lost" {
+  var story = Story.new([("L1", 700), ("L2", 9999), ("L3", 9999)], 3)
+  story.play(2)
+  story.rigs.cut_power("north")
+  story.play(9)
+  expect text(story.results, true) == """
+    Target: 2,000 strokes
+
+    Leather: failed (0 of 3 survived, 3 needed)
+      L1  north  failed between 0 and 1,500 strokes
+      L2  south  no longer needed: 1,000 confirmed strokes, sound at 1,000
+      L3  -      not needed
+
+    """
+  expect story.log == [
+    "L1: fit it in rig north",
+    "L2: fit it in rig south",
+    "L1: the counter was reset, so up to 500 strokes aren't counted",
+    "L2: sound at 1,000 strokes",
+    "L1: failed between 0 and 1,500 strokes",
+    "Leather: failed",
+  ]
+}
+
+test "a leak that may have come after the target doesn't fail the design" {
+  var story = Story.new([("L1", 2100)], 1)
+  story.play(2)
+  story.rigs.cut_power("north")
+  story.play(20)
+  expect text(story.results, false) == """
+    Target: 2,000 strokes
+
+    Leather: inconclusive (0 of 1 survived, 1 needed)
+      L1  north  failed between 1,500 and 2,500 strokes, perhaps past the target
+
+    """
+}
