@@ -1,0 +1,49 @@
+// The operator's description of a trial, in plan.json.
+import json { Json }
+import system
+import time
+import ./design { Design, Needed }
+import ./specimen { Rules, Specimen, Strokes }
+import ./trial { Trial }
+
+pub type Name = Text where not it.is_blank(), "can't be blank"
+pub type PollInterval = time.Seconds where it > 0s, "has to be above 0"
+
+pub data RigPlan is Json { name: Name, url: system.Setting }
+
+pub data DesignPlan is Json { name: Name, survivors_needed: Needed, specimens: List<Name> }
+  where survivors_needed <= specimens.size, "needs more survivors than it has specimens"
+
+pub data Plan is Json {
+  target_strokes: Strokes,
+  check_every_strokes: Strokes,
+  max_leak_ml_per_minute: u32,
+  deadline: Moment,
+  poll_seconds: PollInterval = 10s,
+  strokes_ahead: Strokes = 100,  // how far a rig may pump beyond its last saved count
+  rigs: List<RigPlan>,
+  designs: List<DesignPlan>,
+}
+  where not rigs.is_empty(), "needs at least one rig",
+    not designs.is_empty(), "needs at least one design",
+    are_distinct(rigs.map(rig => rig.name)), "two rigs have the same name",
+    are_distinct(designs.map(each => each.name)), "two designs have the same name",
+    are_distinct(designs.flat_map(each => each.specimens)), "two specimens have the same label"
+
+fn are_distinct(names: [Name]) -> Bool { Set.of(names).size == names.size }
+
+pub fn Plan.is_past_deadline(self, now: Moment) -> Bool { now >= @deadline }
+
+pub fn Plan.new_trial(self) -> Trial {
+  rules = Rules {
+    target_strokes: @target_strokes,
+    check_every_strokes: @check_every_strokes,
+    max_leak_ml_per_minute: @max_leak_ml_per_minute,
+  }
+
+  Trial.new(rules, @designs.map(each => Design {
+    name: each.name,
+    survivors_needed: each.survivors_needed,
+    specimens: each.specimens.map(label => Specimen.new(label)),
+  }))
+}
