@@ -1,16 +1,23 @@
+// seal-trial run FOLDER
 // seal-trial report FOLDER
 //
-// FOLDER has the operator's plan.json.
+// FOLDER has the operator's plan.json, and the worker keeps the trial in FOLDER/saved.
 import cli
+import client
 import io
 import settings
 import ./plan { Plan }
 import ./report
+import ./rig { Rig }
+import ./store { Store }
+import ./trial { Trial }
+import ./worker { Worker }
 
 // Runs hand pump seals to failure, or to a target number of strokes.
 data Options { command: Command }
 
 type Command =
+  | run(folder: cli.File)     // start or resume the trial in FOLDER/plan.json
   | report(folder: cli.File)  // print the results so far
 
 Options is cli.Cli { command as "COMMAND" }
@@ -20,7 +27,7 @@ const bad_plan: u8 = 2
 
 fn Options.folder(self) -> Path {
   match @command {
-    :report(folder) => folder.path()
+    :run(folder) | :report(folder) => folder.path()
   }
 }
 
@@ -28,13 +35,37 @@ fn read_plan() -> Plan {
   settings.load(() => settings.read_json<Plan>("{cli.given<Options>().folder()}/plan.json"))
 }
 
-fn print_report(wanted: Plan) -> u8 {
-  io.write_stdout(report.text(wanted.new_trial(), wanted.is_past_deadline(Clock.now())))
+fn print_report(results: Trial, wanted: Plan) {
+  io.write_stdout(report.text(results, wanted.is_past_deadline(Clock.now())))
+}
+
+fn run_trial(runner: Worker) -> u8 {
+  // The worker logs a rig's trouble once, where the client would log it at every poll.
+  results = with Http = client.new_pool(quiet: true) { runner.run() }
+  print_report(results, runner.wanted)
   0
 }
 
+fn carry_out(options: Options, wanted: Plan) -> u8 {
+  disk = Store.new(options.folder())
+  rigs = wanted.rigs.map(each => Rig.new(each))
+  match options.command {
+    :run(_) => run_trial(Worker { wanted, rigs, disk })
+    :report(_) => {
+      print_report(disk.load(wanted), wanted)
+      0
+    }
+  }
+}
+
 fn main() -> u8 {
-  _ = cli.read<Options>("seal-trial") catch e { return cli.report(e) }
+  options = cli.read<Options>("seal-trial") catch e { return cli.report(e) }
   wanted = read_plan() catch e { return io.report(bad_plan, "seal-trial: {e}") }
-  print_report(wanted) catch e { io.report(failed, "seal-trial: {e}") }
+  carry_out(options, wanted) catch e {
+    match e {
+      plan.Mismatch(mismatch) => io.report(bad_plan, "seal-trial: {mismatch.message}")
+      rig.BadUrl(bad) => io.report(bad_plan, "seal-trial: rig {bad.rig} needs an http or https URL")
+      else => io.report(failed, "seal-trial: {e}")
+    }
+  }
 }

@@ -1,7 +1,47 @@
 // These tests run the real main on a simulated machine. Each begins on 2027-03-01 at 09:00 UTC.
-import server/scenarios { CommandResult, peer_address, run_command, write_file }
+import json
+import server/scenarios {
+  CommandResult, FakeResponse, PeerRequest, Peers, peer_address, read_file, run_command,
+  start_command, wait, write_file,
+}
+import ./lab { Lab }
+import ./protocol { Order }
 
-with scenarios
+// The rigs north and south, which each make ten strokes a second.
+shared type FakeRigs { world: Lab, pumped_until: Moment? = none }
+
+fn FakeRigs.new() -> FakeRigs {
+  lives: [(Str, Int)] = [
+    ("L1", 150),
+    ("L2", 250),
+    ("L3", 999),
+    ("N1", 999),
+    ("N2", 300),
+    ("N3", 999),
+  ]
+  FakeRigs { world: Lab.new(["north", "south"], lives) }
+}
+
+FakeRigs is Peers {
+  fn respond(edit self, request: PeerRequest) -> FakeResponse {
+    @world.pump(request.at.ms() / 100 - (@pumped_until else request.at).ms() / 100)
+    @pumped_until = request.at
+
+    order: Order = match request.route {
+      ["GET", "status"] => return FakeResponse { body: json.encode(@world.status(request.peer)) }
+      ["POST", "fit"] => :fit(request.text_at("specimen"))
+      ["POST", "pump"] => :pump(request.int_at("stop_at"))
+      ["POST", "check"] => :check
+      ["POST", "stop"] => :stop
+      else => return FakeResponse { status: 404 }
+    }
+
+    session = if order is :stop { "" } else { request.text_at("session") }
+    FakeResponse { status: if @world.obey(request.peer, session, order) { 204 } else { 409 } }
+  }
+}
+
+with scenarios, Peers = FakeRigs.new()
 
 fn usual_plan() -> Text {
   """
@@ -45,6 +85,7 @@ table Mistake       | from: Str               | to: Str                     | me
   same_design       | `"Nitrile"`             | `"Leather"`                 | "two designs have the same name"
   same_rig          | `"name": "south"`       | `"name": "north"`           | "two rigs have the same name"
   blank_label       | `"N2"`                  | `" "`                       | "can't be blank"
+  bad_url           | "http://"               | "ftp://"                    | "rig north needs an http or https URL"
   no_pause          | `"rigs"`                | `"poll_seconds": 0, "rigs"` | "has to be above 0"
 }
 
@@ -54,5 +95,62 @@ test "a mistake in the plan is named" {
     edit_plan(mistake.from, mistake.to)
     refused = run_command("report trial")
     expect refused.exit_code == 2 and refused.stderr.contains(mistake.message)
+  })
+}
+
+test "a whole trial gives each design its verdict" {
+  with_plan(() => {
+    finished = run_command("run trial")
+    expect finished.exit_code == 0
+    expect finished.stdout == """
+      Target: 300 strokes
+
+      Leather: failed (0 of 3 survived, 2 needed)
+        L1  north  failed between 0 and 200 strokes
+        L2  south  failed between 200 and 300 strokes
+        L3  north  no longer needed: 100 confirmed strokes, not checked
+
+      Nitrile: passed (2 of 3 survived, 2 needed)
+        N1  south  survived 300 strokes
+        N2  north  survived 300 strokes
+        N3  -      not needed
+
+      """
+    expect run_command("report trial") == CommandResult { stdout: finished.stdout }
+  })
+}
+
+test "a second worker is refused, and a report isn't" {
+  with_plan(() => {
+    first = start_command("run trial")
+    wait(25s)
+    second = run_command("run trial")
+    expect second.exit_code == 1 and second.stderr.contains("another worker")
+    expect run_command("report trial").stdout.contains("running: ")
+    expect first.wait_for_exit(10m) == 0
+  })
+}
+
+test "the terms of a trial can't change once it has begun" {
+  with_plan(() => {
+    expect run_command("run trial").exit_code == 0
+    for (from, to) in [
+      (`"target_strokes": 300`, `"target_strokes": 200`),
+      ("L3", "L4"),
+      (`"survivors_needed": 2`, `"survivors_needed": 1`),
+    ] {
+      edit_plan(from, to)
+      refused = run_command("run trial")
+      expect refused.exit_code == 2 and refused.stderr.contains("can't change")
+    }
+  })
+}
+
+test "a damaged trial is never replaced by a new one" {
+  with_plan(() => {
+    write_file("trial/saved/trial.json", "[")
+    refused = run_command("run trial")
+    expect refused.exit_code == 1 and refused.stderr.contains("is damaged")
+    expect read_file("trial/saved/trial.json") == "["
   })
 }

@@ -47,3 +47,19 @@ pub fn Plan.new_trial(self) -> Trial {
     specimens: each.specimens.map(label => Specimen.new(label)),
   }))
 }
+
+// The plan doesn't describe the trial that has been saved.
+pub table Mismatch | message: LogLine {
+  rules            | "the target, the check interval and the leak limit can't change once a trial has begun"
+  designs          | "the designs and their specimens can't change once a trial has begun"
+}
+
+pub fn Plan.check_against(self, saved: Trial) {
+  fresh = @new_trial()
+  if saved.rules != fresh.rules { fail Mismatch.rules }
+  if saved.designs.map(plan_of) != fresh.designs.map(plan_of) { fail Mismatch.designs }
+}
+
+fn plan_of(tried: Design) -> (Text, Int, List<Text>) {
+  (tried.name, tried.survivors_needed, tried.specimens.map(each => each.label))
+}

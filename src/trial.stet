@@ -12,7 +12,7 @@ pub type Trial {
   miscounted: Map<Text, Text> = Map(),
 }
 
-pub Trial is Json
+pub Trial is Json { is_saved = true }
 
 data Place { design: Size, specimen: Size }
 

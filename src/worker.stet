@@ -1,0 +1,98 @@
+// Drives all the rigs at once, with a task for each, so that a silent rig holds up no other.
+import semaphore
+import system
+import tasks
+import ./plan { Plan }
+import ./protocol { Order, Status }
+import ./report
+import ./rig { Rig }
+import ./store { Store }
+import ./trial { Trial }
+
+// The trial as it was last saved.
+shared port Saved = Latest { get, set, undecided_count }
+
+type Latest { results: Trial }
+
+fn Latest.get(self) -> Trial { @results }
+
+fn Latest.undecided_count(self) -> Size { @results.undecided_count() }
+
+fn Latest.set(edit self, take results: Trial) {
+  @results = results
+  changed.wake_all()
+}
+
+const changed = tasks.Notify.new()
+
+// A save is a wait, so the tasks take turns to change the trial.
+shared port Turns = semaphore.Semaphore
+
+pub data Worker { wanted: Plan, rigs: List<Rig>, disk: Store }
+
+// Runs the trial until every design has its verdict, and returns it.
+pub fn Worker.run(self) -> Trial {
+  _lock = @disk.lock()
+  results = @disk.load(@wanted)
+
+  // The last worker may have been killed before its save was safe from a power cut.
+  @disk.save(results)
+
+  with Saved = Latest { results }, Turns = semaphore.Semaphore.new(1) {
+    tasks.each_index(@rigs.size, index => @drive(@rigs[index]))
+    @stop_rigs()
+    Saved.get()
+  }
+}
+
+fn Worker.drive(self, driven: Rig) {
+  var last_trouble: Text? = none
+  while not tasks.is_canceled() {
+    undecided = Saved.undecided_count()
+    if undecided == 0 { return }
+
+    trouble = @poll(driven)
+    if trouble != last_trouble and not tasks.is_canceled() {
+      Log.line("rig {driven.name}: {trouble else "working again"}")
+    }
+
+    last_trouble = trouble
+
+    // A verdict may free this rig, so it ends the wait.
+    _ = changed.wait_until(@wanted.poll_seconds, () => Saved.undecided_count() != undecided)
+  }
+}
+
+// Reads the rig's status and sends its next order. Returns what's wrong with the rig, if anything.
+// Silence isn't a fault, since it's what a power cut looks like.
+fn Worker.poll(self, driven: Rig) -> Text? {
+  status = driven.status() catch e { return "no status: {e.operator_message()}" }
+  (order, fault) = semaphore.with_permit(Turns, () => @advance(status))
+  driven.send(status.session, order) catch e {
+    if fault is none { return "an order failed: {e.operator_message()}" }
+  }
+
+  fault.map(reason => "fault: {reason}")
+}
+
+// The order is saved before it's sent, so the saved trial allows for every stroke that a rig makes.
+fn Worker.advance(self, status: Status) -> (Order, Text?) {
+  before = Saved.get()
+  var after = copy before
+  order = after.step(status, @wanted.strokes_ahead)
+  if after != before {
+    @disk.save(after)
+    Saved.set(after)
+    for line in report.news(before, after) { Log.line("{system.unquoted_line(line)}") }
+  }
+
+  (order, after.fault_of(status))
+}
+
+fn Worker.stop_rigs(self) {
+  tasks.each_index(@rigs.size, index => {
+    @rigs[index].stop() catch _ {
+      Log.line("rig {@rigs[index].name}: no answer to stop, so it may finish its last order")
+    }
+  })
+}
