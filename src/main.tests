@@ -1,8 +1,8 @@
 // These tests run the real main on a simulated machine. Each begins on 2027-03-01 at 09:00 UTC.
 import json
 import server/scenarios {
-  CommandResult, FakeResponse, PeerRequest, Peers, peer_address, read_file, run_command,
-  start_command, wait, write_file,
+  CommandResult, FakeResponse, PeerRequest, Peers, checkpoint, peer_address, read_file, run_command,
+  set_disk_fault, start_command, wait, write_file,
 }
 import ./lab { Lab }
 import ./protocol { Order }
@@ -152,5 +152,49 @@ test "a damaged trial is never replaced by a new one" {
     refused = run_command("run trial")
     expect refused.exit_code == 1 and refused.stderr.contains("is damaged")
     expect read_file("trial/saved/trial.json") == "["
+  })
+}
+
+fn are_all_stopped() -> Bool { Peers.world.rigs.all((_, each) => each.stop_at == 0) }
+
+test "the deadline stops the rigs without failing a seal, and a later one resumes the trial" {
+  with_plan(() => {
+    edit_plan("10:00:00Z", "09:00:25Z")
+    stopped = run_command("run trial")
+    expect stopped.exit_code == 3 and are_all_stopped()
+    expect stopped.stdout.count("inconclusive") == 2 and not stopped.stdout.contains("failed")
+    expect stopped.stdout.count("stopped by the deadline: 100 confirmed strokes") == 2
+    expect run_command("report trial").stdout == stopped.stdout
+
+    since = checkpoint()
+    expect run_command("run trial").stdout == stopped.stdout
+    expect since.outgoing_calls("POST /pump").is_empty()
+
+    write_file("trial/plan.json", usual_plan())
+    expect run_command("run trial").stdout.contains("Nitrile: passed")
+  })
+}
+
+test "a signal stops the rigs, and the next run loses no strokes" {
+  with_plan(() => {
+    first = start_command("run trial")
+    wait(15s)
+    expect not are_all_stopped()
+    first.signal(:term)
+    expect first.wait_for_exit(1s) == 143 and are_all_stopped()
+
+    expect run_command("run trial").stdout.contains("N1  south  survived 300 strokes")
+    expect Peers.world.seals["N1"].strokes == 300
+  })
+}
+
+test "when a save fails, the rigs are stopped and get no order that wasn't saved" {
+  with_plan(() => {
+    first = start_command("run trial")
+    wait(15s)
+    since = checkpoint()
+    set_disk_fault(:full)
+    expect first.wait_for_exit(1m) == 1 and are_all_stopped()
+    expect since.outgoing_calls("POST /pump").is_empty()
   })
 }

@@ -1,4 +1,5 @@
 // Drives all the rigs at once, with a task for each, so that a silent rig holds up no other.
+import clock
 import semaphore
 import system
 import tasks
@@ -30,7 +31,8 @@ shared port Turns = semaphore.Semaphore
 
 pub data Worker { wanted: Plan, rigs: List<Rig>, disk: Store }
 
-// Runs the trial until every design has its verdict, and returns it.
+// Runs the trial until every design has its verdict, the deadline comes or the task is canceled,
+// and returns it. However it ends, the rigs are told to stop.
 pub fn Worker.run(self) -> Trial {
   _lock = @disk.lock()
   results = @disk.load(@wanted)
@@ -39,10 +41,22 @@ pub fn Worker.run(self) -> Trial {
   @disk.save(results)
 
   with Saved = Latest { results }, Turns = semaphore.Semaphore.new(1) {
-    tasks.each_index(@rigs.size, index => @drive(@rigs[index]))
+    @drive_until_deadline() catch e {
+      @stop_rigs()
+      fail e
+    }
+
     @stop_rigs()
     Saved.get()
   }
+}
+
+fn Worker.drive_until_deadline(self) {
+  if @wanted.is_past_deadline(Clock.now()) { return }
+  tasks.cancel_when(
+    () => tasks.each_index(@rigs.size, index => @drive(@rigs[index])),
+    () => _ = clock.sleep_until(@wanted.deadline, check_every: 1s),
+  )
 }
 
 fn Worker.drive(self, driven: Rig) {
@@ -67,7 +81,15 @@ fn Worker.drive(self, driven: Rig) {
 // Silence isn't a fault, since it's what a power cut looks like.
 fn Worker.poll(self, driven: Rig) -> Text? {
   status = driven.status() catch e { return "no status: {e.operator_message()}" }
-  (order, fault) = semaphore.with_permit(Turns, () => @advance(status))
+
+  // A save that has begun is finished, so that the last report agrees with the disk.
+  (order, fault) = semaphore.with_permit(
+    Turns,
+    () => tasks.uncanceled(forever, () => @advance(status)),
+  ) catch tasks.CancelReason(_) {
+    return none
+  }
+
   driven.send(status.session, order) catch e {
     if fault is none { return "an order failed: {e.operator_message()}" }
   }
@@ -90,9 +112,9 @@ fn Worker.advance(self, status: Status) -> (Order, Text?) {
 }
 
 fn Worker.stop_rigs(self) {
-  tasks.each_index(@rigs.size, index => {
+  tasks.uncanceled(forever, () => tasks.each_index(@rigs.size, index => {
     @rigs[index].stop() catch _ {
       Log.line("rig {@rigs[index].name}: no answer to stop, so it may finish its last order")
     }
-  })
+  }))
 }
