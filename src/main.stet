@@ -52,7 +52,7 @@ fn run_trial(runner: Worker) -> u8 {
 
 fn carry_out(options: Options, wanted: Plan) -> u8 {
   disk = Store.new(options.folder())
-  rigs = wanted.rigs.map(each => Rig.new(each))
+  rigs = wanted.rigs.filter(each => not each.is_retired).map(each => Rig.new(each))
   match options.command {
     :run(_) => run_trial(Worker { wanted, rigs, disk })
     :report(_) => {

@@ -2,7 +2,7 @@
 import json
 import server/scenarios {
   CommandResult, FakeResponse, PeerRequest, Peers, checkpoint, peer_address, read_file, run_command,
-  set_disk_fault, start_command, wait, write_file,
+  set_disk_fault, set_peer, start_command, wait, write_file,
 }
 import ./lab { Lab }
 import ./protocol { Order }
@@ -196,5 +196,27 @@ test "when a save fails, the rigs are stopped and get no order that wasn't saved
     set_disk_fault(:full)
     expect first.wait_for_exit(1m) == 1 and are_all_stopped()
     expect since.outgoing_calls("POST /pump").is_empty()
+  })
+}
+
+test "a silent rig holds up no other, and retiring it lets the trial end" {
+  with_plan(() => {
+    first = start_command("run trial")
+    wait(25s)
+    set_peer("north", :stall)
+    wait(5m)
+    expect run_command("report trial").stdout.contains("Nitrile: passed")
+    expect first.exit_code() is none and first.stderr().count("rig north: no status") == 1
+    first.signal(:term)
+    expect first.wait_for_exit(10s) == 143
+
+    edit_plan(`"name": "north"`, `"name": "west"`)
+    refused = run_command("run trial")
+    expect refused.exit_code == 2 and refused.stderr.contains("can be retired")
+
+    edit_plan(`"name": "north"`, `"name": "north", "is_retired": true`)
+    finished = run_command("run trial")
+    expect finished.exit_code == 0 and finished.stdout.contains("Leather: inconclusive")
+    expect finished.stdout.contains("L1  north  stopped by a rig fault: 100 confirmed strokes")
   })
 }

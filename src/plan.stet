@@ -9,7 +9,7 @@ import ./trial { Trial }
 pub type Name = Text where not it.is_blank(), "can't be blank"
 pub type PollInterval = time.Seconds where it > 0s, "has to be above 0"
 
-pub data RigPlan is Json { name: Name, url: system.Setting }
+pub data RigPlan is Json { name: Name, url: system.Setting, is_retired: Bool = false }
 
 pub data DesignPlan is Json { name: Name, survivors_needed: Needed, specimens: List<Name> }
   where survivors_needed <= specimens.size, "needs more survivors than it has specimens"
@@ -24,7 +24,7 @@ pub data Plan is Json {
   rigs: List<RigPlan>,
   designs: List<DesignPlan>,
 }
-  where not rigs.is_empty(), "needs at least one rig",
+  where rigs.any(rig => not rig.is_retired), "needs at least one rig that isn't retired",
     not designs.is_empty(), "needs at least one design",
     are_distinct(rigs.map(rig => rig.name)), "two rigs have the same name",
     are_distinct(designs.map(each => each.name)), "two designs have the same name",
@@ -52,12 +52,14 @@ pub fn Plan.new_trial(self) -> Trial {
 pub table Mismatch | message: LogLine {
   rules            | "the target, the check interval and the leak limit can't change once a trial has begun"
   designs          | "the designs and their specimens can't change once a trial has begun"
+  rigs             | "a rig that holds a specimen can't leave the plan, but it can be retired"
 }
 
 pub fn Plan.check_against(self, saved: Trial) {
   fresh = @new_trial()
   if saved.rules != fresh.rules { fail Mismatch.rules }
   if saved.designs.map(plan_of) != fresh.designs.map(plan_of) { fail Mismatch.designs }
+  if not saved.busy_rigs().all(name => @rigs.any(rig => rig.name == name)) { fail Mismatch.rigs }
 }
 
 fn plan_of(tried: Design) -> (Text, Int, List<Text>) {

@@ -81,6 +81,26 @@ fn Trial.assign_next(edit self, rig: Str) -> Order {
   :fit(next.label)
 }
 
+// Gives up on a rig that may never answer again, as if it had reported a fault.
+pub fn Trial.retire(edit self, rig: Str) {
+  claim @designs.size == old @designs.size
+  claim every index, was in old @designs { failures(@designs[index]) == failures(was) }
+
+  place = @place_on(rig) else return
+  @designs[place.design].specimens[place.specimen].stop_for_rig_fault()
+}
+
+// Returns the rigs that an undecided design is waiting on.
+pub fn Trial.busy_rigs(self) -> List<Text> {
+  @designs
+    .filter(each => each.is_undecided())
+    .flat_map(each => each.specimens.filter_map(seal => if seal.state is :on_rig {
+      seal.rig
+    } else {
+      none
+    }))
+}
+
 // Takes in a rig's status, and returns what the rig should do now.
 pub fn Trial.step(edit self, status: Status, strokes_ahead: Strokes) -> Order {
   // A design that has its verdict never changes again.

@@ -35,10 +35,15 @@ pub data Worker { wanted: Plan, rigs: List<Rig>, disk: Store }
 // and returns it. However it ends, the rigs are told to stop.
 pub fn Worker.run(self) -> Trial {
   _lock = @disk.lock()
-  results = @disk.load(@wanted)
+  loaded = @disk.load(@wanted)
+  var results = copy loaded
+  for each in @wanted.rigs {
+    if each.is_retired { results.retire(each.name) }
+  }
 
-  // The last worker may have been killed before its save was safe from a power cut.
+  // Even with no change, the last worker may have been killed before its save was durable.
   @disk.save(results)
+  log_news(loaded, results)
 
   with Saved = Latest { results }, Turns = semaphore.Semaphore.new(1) {
     @drive_until_deadline() catch e {
@@ -67,7 +72,7 @@ fn Worker.drive(self, driven: Rig) {
 
     trouble = @poll(driven)
     if trouble != last_trouble and not tasks.is_canceled() {
-      Log.line("rig {driven.name}: {trouble else "working again"}")
+      log("rig {driven.name}: {trouble else "working again"}")
     }
 
     last_trouble = trouble
@@ -105,16 +110,23 @@ fn Worker.advance(self, status: Status) -> (Order, Text?) {
   if after != before {
     @disk.save(after)
     Saved.set(after)
-    for line in report.news(before, after) { Log.line("{system.unquoted_line(line)}") }
+    log_news(before, after)
   }
 
   (order, after.fault_of(status))
 }
 
+fn log_news(before: Trial, after: Trial) {
+  for line in report.news(before, after) { log(line) }
+}
+
 fn Worker.stop_rigs(self) {
   tasks.uncanceled(forever, () => tasks.each_index(@rigs.size, index => {
     @rigs[index].stop() catch _ {
-      Log.line("rig {@rigs[index].name}: no answer to stop, so it may finish its last order")
+      log("rig {@rigs[index].name}: no answer to stop, so it may finish its last order")
     }
   }))
 }
+
+// Each line is dated, since a trial lasts for days.
+fn log(line: Str) { Log.line("{Clock.now()} {system.unquoted_line(line)}") }
