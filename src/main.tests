@@ -1,14 +1,15 @@
 // These tests run the real main on a simulated machine. Each begins on 2027-03-01 at 09:00 UTC.
 import json
 import server/scenarios {
-  CommandResult, FakeResponse, PeerRequest, Peers, checkpoint, peer_address, read_file, run_command,
-  set_disk_fault, set_peer, start_command, wait, write_file,
+  CommandResult, FakeResponse, PeerRequest, Peers, checkpoint, peer_address, power_loss, read_file,
+  run_command, set_disk_fault, set_peer, start_command, wait, write_file,
 }
 import ./lab { Lab }
 import ./protocol { Order }
+import ./trial { Trial }
 
 // The rigs north and south, which each make ten strokes a second.
-shared type FakeRigs { world: Lab, pumped_until: Moment? = none }
+shared type FakeRigs { world: Lab, pumped_until_ms: Int? = none }
 
 fn FakeRigs.new() -> FakeRigs {
   lives: [(Str, Int)] = [
@@ -22,11 +23,23 @@ fn FakeRigs.new() -> FakeRigs {
   FakeRigs { world: Lab.new(["north", "south"], lives) }
 }
 
+fn FakeRigs.pump_until(edit self, now_ms: Int) {
+  @world.pump(now_ms / 100 - (@pumped_until_ms else now_ms) / 100)
+  @pumped_until_ms = now_ms
+}
+
+fn FakeRigs.lose_power(edit self, now_ms: Int) {
+  @pump_until(now_ms)
+  for name in ["north", "south"] { @world.cut_power(name) }
+}
+
+fn FakeRigs.break_down(edit self, name: Str) { @world.break_down(name) }
+
+fn FakeRigs.repair(edit self, name: Str) { @world.repair(name) }
+
 FakeRigs is Peers {
   fn respond(edit self, request: PeerRequest) -> FakeResponse {
-    @world.pump(request.at.ms() / 100 - (@pumped_until else request.at).ms() / 100)
-    @pumped_until = request.at
-
+    @pump_until(request.at.ms())
     order: Order = match request.route {
       ["GET", "status"] => return FakeResponse { body: json.encode(@world.status(request.peer)) }
       ["POST", "fit"] => :fit(request.text_at("specimen"))
@@ -218,5 +231,88 @@ test "a silent rig holds up no other, and retiring it lets the trial end" {
     finished = run_command("run trial")
     expect finished.exit_code == 0 and finished.stdout.contains("Leather: inconclusive")
     expect finished.stdout.contains("L1  north  stopped by a rig fault: 100 confirmed strokes")
+  })
+}
+
+fn saved_trial() -> Trial {
+  json.decode_saved<Trial>(read_file("trial/saved/trial.json") else panic("nothing was saved"))
+}
+
+// Runs the trial to its end. No rig has a fault, so no specimen may be blamed on one.
+fn finish_truthfully() {
+  expect run_command("run trial").exit_code == 0
+  results = saved_trial()
+  Peers.world.expect_truth_of(results)
+  expect results.designs.all(tried => tried.specimens.all(each => each.state is not :rig_fault))
+}
+
+test "a power cut of the whole site counts no stroke twice, and none that wasn't read" {
+  delay = each(5s, 15s, 25s, 35s, 45s, 55s)
+  with_plan(() => {
+    _ = start_command("run trial")
+    wait(delay)
+    power_loss()
+    Peers.lose_power(checkpoint().at)
+    wait(5m)
+    finish_truthfully()
+  })
+}
+
+test "a rig's fault stops its specimen, and the rig is used again once it's repaired" {
+  with_plan(() => {
+    worker = start_command("run trial")
+    wait(25s)
+    Peers.break_down("south")
+    wait(20s)
+    Peers.repair("south")
+    expect worker.wait_for_exit(10m) == 0
+    expect worker.stdout().contains("N1  south  stopped by a rig fault: 100 confirmed strokes")
+    expect worker.stdout().contains("Nitrile: passed")
+    expect worker.stderr().count("rig south: fault: burst hose") == 1
+    expect worker.stderr().contains("rig south: working again")
+  })
+}
+
+test "a rig that answers at another's address is given no work" {
+  with_plan(() => {
+    edit_plan(peer_address("south"), peer_address("north"))
+    finished = run_command("run trial")
+    expect finished.exit_code == 0 and not finished.stdout.contains("south")
+    expect finished.stderr.contains("answered by rig north")
+  })
+}
+
+test "on a flaky network, the results are true and no stroke is lost" {
+  with_plan(() => {
+    for name in ["north", "south"] { set_peer(name, :flaky(30)) }
+    finish_truthfully()
+    expect saved_trial().designs
+      .all(tried => tried.specimens.all(each => each.wear.unconfirmed == 0))
+  })
+}
+
+test "whatever fails in the worker, its disk or its calls, the results are true" {
+  set_time_limit(120s)
+  with_plan(() => {
+    // One specimen on each rig keeps the story short. The deadline is beyond any jump of the date.
+    short_plan = usual_plan()
+      .replace(`2, "specimens": ["L1", "L2", "L3"]`, `1, "specimens": ["L1"]`)
+      .replace(`2, "specimens": ["N1", "N2", "N3"]`, `1, "specimens": ["N2"]`)
+      .replace("2027-", "2127-")
+    write_file("trial/plan.json", short_plan)
+    _ = simulate(() => run_command("run trial"))
+    finish_truthfully()
+
+    // Whichever rig answers first gets L1.
+    expect run_command("report trial").stdout.replace("north", "rig").replace("south", "rig") == """
+      Target: 300 strokes
+
+      Leather: failed (0 of 1 survived, 1 needed)
+        L1  rig  failed between 0 and 200 strokes
+
+      Nitrile: passed (1 of 1 survived, 1 needed)
+        N2  rig  survived 300 strokes
+
+      """
   })
 }
