@@ -1,0 +1,105 @@
+"""Pretend rigs, to try the worker without hardware: python3 rigs.py [PORT]
+
+Any name is a rig, at http://127.0.0.1:PORT/NAME. The rigs are fast, and lose power at most once
+for each seal. A seal's life depends on the first letter of its label.
+This exits after five minutes.
+"""
+import json
+import random
+import sys
+import threading
+import time
+import uuid
+from http.server import BaseHTTPRequestHandler, ThreadingHTTPServer
+
+STROKES_PER_SECOND = 2000
+LIVES = {"L": (1200, 2400), "N": (3500, 9000), "P": (800, 7000)}
+
+lock = threading.Lock()
+rigs = {}
+seals = {}  # each seal's real life and strokes, which GET /truth shows
+
+
+def new_seal(label):
+    chance = random.Random(label)
+    life = chance.randint(*LIVES.get(label[0], LIVES["P"]))
+    return {"life": life, "strokes": 0, "power_cut_at": chance.randint(1, 6000)}
+
+
+class Rig:
+    def __init__(self, name):
+        self.name, self.specimen, self.clock = name, None, time.monotonic()
+        self.new_session()
+
+    def new_session(self):
+        self.session, self.strokes, self.stop_at, self.check = uuid.uuid4().hex, 0, 0, None
+
+    def pump_until_now(self):
+        now = time.monotonic()
+        made = min(int((now - self.clock) * STROKES_PER_SECOND), self.stop_at - self.strokes)
+        self.clock = now
+        if made > 0:
+            self.strokes += made
+            seals[self.specimen]["strokes"] += made
+
+    def status(self):
+        seal = seals.get(self.specimen)
+        if seal and seal["power_cut_at"] and seal["strokes"] >= seal["power_cut_at"]:
+            seal["power_cut_at"] = None
+            self.new_session()
+        return {
+            "rig": self.name, "session": self.session, "specimen": self.specimen,
+            "strokes": self.strokes, "is_pumping": self.strokes < self.stop_at, "check": self.check,
+        }
+
+    def obey(self, verb, order):
+        if verb == "stop":
+            self.stop_at = 0
+        elif order["session"] != self.session:
+            return 409
+        elif verb == "fit" and order["specimen"] != self.specimen:
+            self.specimen = order["specimen"]
+            seals.setdefault(self.specimen, new_seal(self.specimen))
+            self.new_session()
+        elif verb == "pump":
+            self.stop_at = order["stop_at"]
+        elif verb == "check" and self.strokes >= self.stop_at:
+            seal = seals[self.specimen]
+            leak = 40 if seal["strokes"] > seal["life"] else 1
+            self.check = {"strokes": self.strokes, "leak_ml_per_minute": leak}
+        return 200
+
+
+class Handler(BaseHTTPRequestHandler):
+    def respond(self):
+        body = self.rfile.read(int(self.headers.get("content-length", 0)))
+        with lock:
+            if self.path == "/truth":
+                code, answer = 200, seals
+            else:
+                _, name, verb = self.path.split("/")
+                rig = rigs.setdefault(name, Rig(name))
+                rig.pump_until_now()
+                if verb == "status":
+                    code, answer = 200, rig.status()
+                else:
+                    code, answer = rig.obey(verb, json.loads(body or "{}")), {}
+            reply = json.dumps(answer).encode()
+        self.send_response(code)
+        self.send_header("content-length", str(len(reply)))
+        self.end_headers()
+        self.wfile.write(reply)
+
+    do_GET = do_POST = respond
+
+    def log_message(self, *_):
+        pass
+
+
+class Server(ThreadingHTTPServer):
+    request_queue_size = 128
+
+
+server = Server(("127.0.0.1", int(sys.argv[1]) if sys.argv[1:] else 8470), Handler)
+threading.Thread(target=server.serve_forever, daemon=True).start()
+time.sleep(300)
