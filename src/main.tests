@@ -130,6 +130,10 @@ test "a whole trial gives each design its verdict" {
 
       """
     expect run_command("report trial") == CommandResult { stdout: finished.stdout }
+
+    // The log gives a result before the reassignment that it caused.
+    (_, later) = finished.stderr.cut_text("N1: survived")
+    expect later is some(rest) and rest.contains("L2: fit it in rig south")
   })
 }
 

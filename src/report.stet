@@ -64,11 +64,13 @@ pub fn text(results: Trial, is_past_deadline: Bool) -> Text {
 
 // Returns a line for the log about each thing that one step has changed, apart from mere pumping.
 pub fn news(before: Trial, after: Trial) -> List<Text> {
-  var lines = List<Text>()
+  var lines = List<Text>(), assignments = List<Text>()
   for index, tried in after.designs {
     was = before.designs[index]
     for at, seal in tried.specimens {
-      if change_in(was.specimens[at], seal, after.rules) is some(change) {
+      if was.specimens[at].state is :waiting and seal.rig is some(rig) {
+        assignments.push("{seal.label}: fit it in rig {rig}")
+      } else if change_in(was.specimens[at], seal, after.rules) is some(change) {
         lines.push("{seal.label}: {change}")
       }
     }
@@ -78,15 +80,12 @@ pub fn news(before: Trial, after: Trial) -> List<Text> {
     }
   }
 
-  lines
+  // A rig is reassigned because of the other changes, so that comes last.
+  lines + assignments
 }
 
 fn change_in(was: Specimen, seal: Specimen, rules: Rules) -> Text? {
-  if seal.state != was.state {
-    if seal.state is :on_rig and seal.rig is some(rig) { return "fit it in rig {rig}" }
-    return outcome(seal, rules, :in_progress)
-  }
-
+  if seal.state != was.state { return outcome(seal, rules, :in_progress) }
   if seal.sound_at != was.sound_at { return "sound at {seal.sound_at.with_commas()} strokes" }
   if was.wear.session is none or seal.wear.session == was.wear.session { return none }
 
