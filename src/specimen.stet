@@ -84,6 +84,13 @@ pub fn Specimen.observe(edit self, status: Status, rules: Rules) {
     @state is not :leaked | :survived and @wear == old @wear and @sound_at == old @sound_at
   }
 
+  // Strokes are confirmed only if they were ordered, and read in the same session.
+  claim if @wear.confirmed != old @wear.confirmed {
+    old @wear.session == status.session
+      and status.strokes <= old @wear.ordered
+      and @wear.confirmed == old @wear.confirmed + status.strokes - old @wear.seen
+  }
+
   // A seal fails only by a leak that was measured at the present count.
   claim if @state is :leaked {
     status.check is some(check)
