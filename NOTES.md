@@ -3,7 +3,7 @@
 ## Open questions
 SPEC.md is a brief, so these were decided here. The owner may want them otherwise.
 
-- **How does the worker talk to a rig?** No hardware is named. Each rig is taken to have a small controller that speaks HTTP, counts strokes, stops at a count that it's given, and measures leaks.
+- **How does the worker talk to a rig?** No hardware is named. Each rig is taken to have a small controller that speaks HTTP, counts strokes, stops at a count that it's given, and measures leaks. RIGS.md has the details.
 - **May a specimen carry on after a rig fault?** No, since the fault may have damaged it. It's neither a survivor nor a failure, so a design can be dropped without having failed. Its verdict is then "inconclusive".
 - **What does "evenly" mean when specimens last different times?** A free rig takes the design that it has had least often. No rig is left idle for the sake of an even spread.
 
@@ -14,3 +14,17 @@ SPEC.md is a brief, so these were decided here. The owner may want them otherwis
 4. Each failure really happened within the range of strokes that the report gives.
 5. No rig is given more work on a design that has its verdict, and no healthy rig is idle while a specimen is waiting.
 6. A power cut, of a rig or of the worker, loses no result and counts no stroke twice.
+
+## Other rules
+- A rig that doesn't answer is taken to have lost power. Its specimen waits for it until the deadline, or until the rig is retired, which counts as a rig fault.
+- A rig that holds a specimen of an undecided design can't be taken out of the plan or renamed. A retired rig is never called.
+- A counter that runs backward or passes its order within one session is a rig fault. That rig gets no more work until it begins a new session.
+- A specimen that hadn't been seen fitted when its rig had a fault goes back to wait for any rig.
+- A rig that reports the wrong specimen, or none, is asked for the right one again. Nothing is counted meanwhile.
+- A rig that answers under another name is treated as silent.
+- Strokes that a reset lost are pumped again. So such a specimen gets one extra check, at the last count that can't be past the target.
+- A seal that leaks perhaps past the target is no survivor, but doesn't help to call its design failed.
+- A specimen that has reached the target but has had no last check by the deadline isn't a survivor.
+- The deadline changes nothing that's saved, so a later deadline resumes the designs that it stopped.
+- When a rig has had two designs equally often, it takes the one with fewer specimens started, and then the earlier in the plan. A design's specimens go in the plan's order.
+- If the trial can't be saved, the worker stops the rigs and exits. Only one worker can run a trial at a time.
