@@ -18,7 +18,8 @@ This takes a few seconds, on pretend rigs. Remove demo/saved to start again.
 The report has a section like this for each design:
 
     Leather: failed (0 of 4 survived, 3 needed)
-      L1  north  failed between 1,000 and 2,000 strokes
+      L1  north  failed between 2,000 and 3,000 strokes
+      L2  east   failed between 1,000 and 2,000 strokes
       ...
 
 | Verdict | Meaning |
