@@ -1,5 +1,6 @@
 // One seal's way through the trial: when it's checked for leaks, and how it ends.
 import json { Json }
+import ./evidence
 import ./protocol { Status }
 import ./wear { Wear }
 
@@ -78,36 +79,12 @@ pub fn Specimen.stop_for_rig_fault(edit self) {
 // Takes in a status from the rig that this specimen is assigned to.
 pub fn Specimen.observe(edit self, status: Status, rules: Rules) {
   require @state is :on_rig
-
-  // Nothing is counted from a rig that has a fault, or that holds another specimen.
-  claim if status.fault is not none or status.specimen != @label {
-    @state is not :leaked | :survived and @wear == old @wear and @sound_at == old @sound_at
-  }
-
-  // Strokes are confirmed only if they were ordered, and read in the same session.
-  claim if @wear.confirmed != old @wear.confirmed {
-    old @wear.session == status.session
-      and status.strokes <= old @wear.ordered
-      and @wear.confirmed == old @wear.confirmed + status.strokes - old @wear.seen
-  }
-
-  // A seal fails only by a leak that was measured at the present count.
-  claim if @state is :leaked {
-    status.check is some(check)
-      and check.strokes == @wear.seen
-      and check.leak_ml_per_minute > rules.max_leak_ml_per_minute
-      and @sound_at == old @sound_at
-  }
-
-  // Only a passed check shows that it's sound, and it survives only if that was at the target.
-  claim if @sound_at != old @sound_at or @state is :survived {
-    @sound_at == @wear.confirmed
-      and status.check is some(check)
-      and check.strokes == @wear.seen
-      and check.leak_ml_per_minute <= rules.max_leak_ml_per_minute
-  }
-
-  claim if @state is :survived { @wear.confirmed >= rules.target_strokes }
+  claim @label == old @label
+  claim evidence.counts_exactly(old self, self, status)
+  claim evidence.stops_only_for_a_fault(old self, self, status)
+  claim evidence.fails_only_by_a_leak(old self, self, status, rules)
+  claim evidence.survives_only_by_a_check(old self, self, status, rules)
+  claim evidence.acts_on_a_due_check(old self, self, status, rules)
 
   if status.fault is not none { return @stop_for_rig_fault() }
   if status.specimen != @label { return }

@@ -44,6 +44,12 @@ test "an earlier check doesn't stand in for the one that's due" {
   expect after([at("a", 0), at("a", 100, 0), stale]).sound_at == 100
 }
 
+test "a check doesn't count while the rig is pumping" {
+  pumping = Status { ..at("a", 100, each(0, 900)), is_pumping: true }
+  specimen = after([at("a", 0), pumping])
+  expect specimen.state == :on_rig and specimen.sound_at == 0
+}
+
 test "a leak on a rig with a fault isn't a failed seal" {
   faulty = Status { ..at("a", 100, 900), fault: "burst hose" }
   specimen = after([at("a", 0), at("a", 60), faulty])

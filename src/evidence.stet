@@ -1,0 +1,100 @@
+// What a rig's status has to show before a specimen's record may change, and what it then has to
+// change. Only claims use these rules, and they call none of the code that they judge.
+//
+// In each, `was` and `now` are one specimen, before and after the status was taken in.
+import ./protocol { Status }
+import ./specimen { Rules, Specimen }
+
+// The rig holds this specimen, and reports no fault.
+pub spec fn is_about(status: Status, seal: Specimen) -> Bool {
+  status.fault is none and status.specimen == seal.label
+}
+
+// The specimen's counter has run backward or passed its order, within one session.
+pub spec fn shows_miscount(status: Status, seal: Specimen) -> Bool {
+  status.specimen == seal.label
+    and status.session == seal.wear.session
+    and (status.strokes < seal.wear.seen or status.strokes > seal.wear.ordered)
+}
+
+// A check has been made at the present count, and the pump is still at rest.
+spec fn shows_check(status: Status) -> Bool {
+  status.check is some(check) and check.strokes == status.strokes and not status.is_pumping
+}
+
+spec fn shows_leak(status: Status, rules: Rules) -> Bool {
+  status.check is some(check) and check.leak_ml_per_minute > rules.max_leak_ml_per_minute
+}
+
+// Nothing is counted from a rig that has a fault, that holds another specimen or that miscounts.
+// Otherwise every stroke that's read within a session is confirmed, and a reset confirms none.
+pub spec fn counts_exactly(was: Specimen, now: Specimen, status: Status) -> Bool {
+  if not is_about(status, was) or shows_miscount(status, was) {
+    return now.wear == was.wear and now.sound_at == was.sound_at
+  }
+
+  read_since = if status.session == was.wear.session { status.strokes - was.wear.seen } else { 0 }
+  now.wear.session == status.session
+    and now.wear.seen == status.strokes
+    and now.wear.confirmed == was.wear.confirmed + read_since
+}
+
+// A rig's fault stops the specimen, and nothing else is blamed on the rig. Only one that was never
+// seen fitted goes back to wait.
+pub spec fn stops_only_for_a_fault(was: Specimen, now: Specimen, status: Status) -> Bool {
+  if status.fault is none and not shows_miscount(status, was) {
+    return now.state is not :waiting | :rig_fault and now.rig == was.rig
+  }
+
+  if was.wear.session is none {
+    now.state is :waiting
+  } else {
+    now.state is :rig_fault and now.rig == was.rig
+  }
+}
+
+// A seal fails only by a leak over the limit, measured at its present count.
+pub spec fn fails_only_by_a_leak(
+  was: Specimen,
+  now: Specimen,
+  status: Status,
+  rules: Rules,
+) -> Bool {
+  if now.state is not :leaked { return true }
+  is_about(status, was)
+    and shows_check(status)
+    and shows_leak(status, rules)
+    and now.sound_at == was.sound_at
+}
+
+// Only a passed check shows that it's sound, and it survives only if that was at the target.
+pub spec fn survives_only_by_a_check(
+  was: Specimen,
+  now: Specimen,
+  status: Status,
+  rules: Rules,
+) -> Bool {
+  if now.sound_at == was.sound_at and now.state is not :survived { return true }
+  is_about(status, was)
+    and shows_check(status)
+    and not shows_leak(status, rules)
+    and now.sound_at == now.wear.confirmed
+    and (now.state is :survived) == (now.sound_at >= rules.target_strokes)
+}
+
+// A check is due at the target, and at each multiple of the interval. Its result is never ignored.
+pub spec fn acts_on_a_due_check(
+  was: Specimen,
+  now: Specimen,
+  status: Status,
+  rules: Rules,
+) -> Bool {
+  interval = Int(rules.check_every_strokes)
+  is_due = now.wear.confirmed >= min((was.sound_at / interval + 1) * interval, rules.target_strokes)
+  if not is_about(status, was) or shows_miscount(status, was) { return true }
+  if not is_due or not shows_check(status) { return true }
+
+  if shows_leak(status, rules) { return now.state is :leaked }
+  now.sound_at == now.wear.confirmed
+    and (now.state is :survived) == (now.sound_at >= rules.target_strokes)
+}
