@@ -3,7 +3,7 @@
 //
 // In each, `was` and `now` are one specimen, before and after the status was taken in.
 import ./protocol { Status }
-import ./specimen { Rules, Specimen }
+import ./specimen { Rules, Specimen, Strokes }
 
 // The rig holds this specimen, and reports no fault.
 pub spec fn is_about(status: Status, seal: Specimen) -> Bool {
@@ -33,10 +33,17 @@ pub spec fn counts_exactly(was: Specimen, now: Specimen, status: Status) -> Bool
     return now.wear == was.wear and now.sound_at == was.sound_at
   }
 
-  read_since = if status.session == was.wear.session { status.strokes - was.wear.seen } else { 0 }
-  now.wear.session == status.session
-    and now.wear.seen == status.strokes
-    and now.wear.confirmed == was.wear.confirmed + read_since
+  if now.wear.session != status.session or now.wear.seen != status.strokes { return false }
+  if status.session == was.wear.session {
+    now.wear.confirmed == was.wear.confirmed + status.strokes - was.wear.seen
+      and now.wear.unconfirmed == was.wear.unconfirmed
+  } else {
+    // No more is put in doubt than the rest of the order, and what the new session has counted.
+    now.wear.confirmed == was.wear.confirmed
+      and now.wear.unconfirmed
+        == was.wear.unconfirmed + was.wear.ordered - was.wear.seen + status.strokes
+      and now.wear.ordered == status.strokes
+  }
 }
 
 // A rig's fault stops the specimen, and nothing else is blamed on the rig. Only one that was never
@@ -97,4 +104,19 @@ pub spec fn acts_on_a_due_check(
   if shows_leak(status, rules) { return now.state is :leaked }
   now.sound_at == now.wear.confirmed
     and (now.state is :survived) == (now.sound_at >= rules.target_strokes)
+}
+
+// The record allows for every stroke of this order. It goes no further than the plan's limit, the
+// target, or an interval after the last check.
+pub spec fn may_pump_to(
+  stop_at: Int,
+  seal: Specimen,
+  rules: Rules,
+  strokes_ahead: Strokes,
+) -> Bool {
+  strokes = stop_at - seal.wear.seen
+  stop_at <= seal.wear.ordered
+    and 1 <= strokes <= strokes_ahead
+    and seal.wear.confirmed + strokes <= rules.target_strokes
+    and seal.wear.confirmed + strokes <= seal.sound_at + rules.check_every_strokes
 }

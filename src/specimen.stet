@@ -2,6 +2,7 @@
 import json { Json }
 import ./evidence
 import ./protocol { Status }
+import ./truth
 import ./wear { Wear }
 
 pub type Strokes = u32 where it >= 1
@@ -28,7 +29,18 @@ pub type Specimen {
 
 pub Specimen is Json
 
-pub fn Specimen.new(label: Str) -> Specimen { Specimen { label, wear: Wear.new() } }
+pub fn Specimen.new(label: Str) -> Specimen {
+  claim result.label == label and result.state is :waiting and result.wear.session is none
+
+  // It's true to any seal that hasn't been pumped.
+  claim every life: Size {
+    every rules: Rules {
+      truth.is_true_to(result, truth.Seal { life, earlier: 0 }, rules)
+    }
+  }
+
+  Specimen { label, wear: Wear.new() }
+}
 
 pub fn Specimen.is_on(self, rig: Str) -> Bool { @state is :on_rig and @rig == rig }
 
@@ -45,6 +57,15 @@ pub fn Specimen.strokes_until_check(self, rules: Rules) -> u32 {
   claim result == 0 or @wear.confirmed + result <= rules.target_strokes
   claim result == 0 or @wear.confirmed + result <= @sound_at + rules.check_every_strokes
 
+  // It's never held for another check at a count where it has passed one.
+  claim if @wear.confirmed == @sound_at and @sound_at < rules.target_strokes { result > 0 }
+
+  // It's never sent from a count that's surely within the target to one that may be past it,
+  // unless it has passed a check there.
+  claim if result > 0 and @sound_at + @wear.unconfirmed < rules.target_strokes {
+    @wear.confirmed + @wear.unconfirmed + result <= rules.target_strokes
+  }
+
   interval = Int(rules.check_every_strokes)
   var check_at = min((@sound_at / interval + 1) * interval, rules.target_strokes)
 
@@ -58,6 +79,7 @@ pub fn Specimen.strokes_until_check(self, rules: Rules) -> u32 {
 
 pub fn Specimen.assign(edit self, rig: Str) {
   require @state is :waiting
+  claim self == Specimen { ..old self, state: :on_rig, rig }
 
   @rig = rig
   @state = :on_rig
@@ -66,7 +88,12 @@ pub fn Specimen.assign(edit self, rig: Str) {
 // A specimen that was never seen fitted hasn't been pumped, so it can still go to another rig.
 pub fn Specimen.stop_for_rig_fault(edit self) {
   require @state is :on_rig
-  claim @state is :waiting | :rig_fault and @wear == old @wear
+  claim @label == old @label and @wear == old @wear and @sound_at == old @sound_at
+  claim if @wear.session is none {
+    @state is :waiting
+  } else {
+    @state is :rig_fault and @rig == old @rig
+  }
 
   if @wear.session is none {
     @rig = none
@@ -85,6 +112,10 @@ pub fn Specimen.observe(edit self, status: Status, rules: Rules) {
   claim evidence.fails_only_by_a_leak(old self, self, status, rules)
   claim evidence.survives_only_by_a_check(old self, self, status, rules)
   claim evidence.acts_on_a_due_check(old self, self, status, rules)
+  claim truth.stays_true(old self, self, status, rules)
+
+  // An order is never forgotten while the rig could still carry it out.
+  claim if @wear.session == old @wear.session { @wear.ordered == old @wear.ordered }
 
   if status.fault is not none { return @stop_for_rig_fault() }
   if status.specimen != @label { return }
@@ -104,8 +135,14 @@ pub fn Specimen.observe(edit self, status: Status, rules: Rules) {
 // Orders as many strokes as are allowed, and returns the count to stop at, or none if a leak check
 // has to come first.
 pub fn Specimen.order_strokes(edit self, rules: Rules, strokes_ahead: Strokes) -> Int? {
-  claim @state == old @state and @wear.confirmed == old @wear.confirmed
-  claim if result is some(stop_at) { @wear.seen < stop_at <= @wear.ordered }
+  // Only the highest order changes, so the bounds on its real strokes stay as they were.
+  claim self == Specimen { ..old self, wear: @wear }
+  claim @wear.confirmed == old @wear.confirmed and @wear.unconfirmed == old @wear.unconfirmed
+  claim @wear.session == old @wear.session and @wear.seen == old @wear.seen
+  claim @wear.ordered == max(old @wear.ordered, result else 0)
+
+  claim (result is none) == ((old self).strokes_until_check(rules) == 0)
+  claim if result is some(stop_at) { evidence.may_pump_to(stop_at, self, rules, strokes_ahead) }
 
   strokes = min(@strokes_until_check(rules), strokes_ahead)
   if strokes == 0 { none } else { @wear.order(strokes) }
