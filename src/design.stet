@@ -1,6 +1,7 @@
 // A design's verdict, which is worked out from its specimens and never stored.
 import json { Json }
 import ./specimen { Rules, Specimen }
+import ./truth
 
 pub type Needed = Size where it >= 1
 
@@ -32,6 +33,13 @@ pub fn Design.verdict(self, rules: Rules, is_past_deadline: Bool) -> Verdict {
     @specimens.count(each => each.state is not :leaked) < @survivors_needed
   }
 
+  // It's called failed exactly when too many have leaked that can't have been past the target.
+  claim (result is :failed)
+    == (@specimens.count(each => {
+      each.state is not :leaked
+        or each.wear.confirmed + each.wear.unconfirmed > rules.target_strokes
+    }) < @survivors_needed)
+
   claim (result is :undecided) == (@is_undecided() and not is_past_deadline)
 
   if @survivors() >= @survivors_needed { return :passed }
@@ -41,4 +49,22 @@ pub fn Design.verdict(self, rules: Rules, is_past_deadline: Bool) -> Verdict {
 
   not_ruled_out = @specimens.count(each => not each.surely_missed_target(rules))
   if not_ruled_out < @survivors_needed { :failed } else { :inconclusive }
+}
+
+// A design with enough good seals is never called failed, and one with too few never passes.
+pub proof fn verdict_is_true(
+  tried: Design,
+  seals: [truth.Seal],
+  rules: Rules,
+  is_past_deadline: Bool,
+) {
+  require seals.size == tried.specimens.size
+  require every at, record in tried.specimens { truth.is_true_to(record, seals[at], rules) }
+
+  spec good_seals = seals.count(each => each.life >= rules.target_strokes)
+  claim if tried.verdict(rules, is_past_deadline) is :passed {
+    good_seals >= tried.survivors_needed
+  }
+
+  claim if tried.verdict(rules, is_past_deadline) is :failed { good_seals < tried.survivors_needed }
 }

@@ -41,5 +41,7 @@ test needing_two {
   [:leaks, :loses_its_rig, :runs], false             => :inconclusive
   [:leaks, :leaks_perhaps_late, :survives], false    => :inconclusive
   [:loses_its_rig, :loses_its_rig, :survives], false => :inconclusive
+  [:leaks, :leaks, :leaks_perhaps_late], false       => :failed
+  [:leaks, :leaks, :loses_its_rig], false            => :failed
   [:leaks, :runs, :waits], true                      => :inconclusive
 }
