@@ -172,6 +172,18 @@ test "a damaged trial is never replaced by a new one" {
   })
 }
 
+test "a saved trial that breaks the rules is refused" {
+  // The first gives one rig two specimens, and the second makes survivors with no check.
+  (from, to) = each((`"south"`, `"north"`), (`"on_rig"`, `"survived"`))
+  with_plan(() => {
+    edit_plan("10:00:00Z", "09:00:25Z")
+    expect run_command("run trial").exit_code == 3
+    write_file("trial/saved/trial.json", json.encode(saved_trial()).replace(from, to))
+    refused = run_command("report trial")
+    expect refused.exit_code == 1 and refused.stderr.contains("is damaged")
+  })
+}
+
 fn are_all_stopped() -> Bool { Peers.world.rigs.all((_, each) => each.stop_at == 0) }
 
 test "the deadline stops the rigs without failing a seal, and a later one resumes the trial" {

@@ -1,5 +1,6 @@
 // The whole state of a trial, and the choice of each rig's next order. It uses no ports.
 import json { Json }
+import ./allocation { have_same_terms, holds, is_free }
 import ./design { Design }
 import ./protocol { Order, Status }
 import ./specimen { Rules, Specimen, Strokes }
@@ -11,12 +12,48 @@ pub type Trial {
   // or it would spoil one specimen after another.
   miscounted: Map<Text, Text> = Map(),
 }
+  // allow(slow-guard): the inner loop runs once for each rig that's busy
+  claim no_rig_is_shared(@designs)
+  claim survivors_reached_target(@designs, @rules)
 
 pub Trial is Json { is_saved = true }
 
 data Place { design: Size, specimen: Size }
 
-pub fn Trial.new(rules: Rules, take designs: List<Design>) -> Trial { Trial { rules, designs } }
+// A rig holds at most one specimen of the designs that are undecided.
+spec fn no_rig_is_shared(designs: [Design]) -> Bool {
+  every index, tried in designs {
+    every at, seal in tried.specimens {
+      if seal.state is :on_rig and tried.is_undecided() {
+        every other_index, other in designs {
+          every other_at, other_seal in other.specimens {
+            if other_seal.state is :on_rig and other_seal.rig == seal.rig and other.is_undecided() {
+              other_index == index and other_at == at
+            }
+          }
+        }
+      }
+    }
+  }
+}
+
+spec fn survivors_reached_target(designs: [Design], rules: Rules) -> Bool {
+  every tried in designs {
+    every seal in tried.specimens {
+      (seal.state is :survived) == (seal.sound_at >= rules.target_strokes)
+    }
+  }
+}
+
+pub fn Trial.new(rules: Rules, take designs: List<Design>) -> Trial {
+  proved require every tried in designs {
+    every seal in tried.specimens { seal == Specimen.new(seal.label) }
+  }
+
+  claim result.rules == rules and result.designs == designs
+
+  Trial { rules, designs }
+}
 
 pub fn Trial.undecided_count(self) -> Size { @designs.count(each => each.is_undecided()) }
 
@@ -29,8 +66,8 @@ pub fn Trial.fault_of(self, status: Status) -> Text? {
   status.fault
 }
 
-// A specimen of a decided design is left as it is, and no longer holds its rig.
 fn Trial.place_on(self, rig: Str) -> Place? {
+  claim if result is none { is_free(@designs, rig) }
   claim if result is some(place) {
     place.design < @designs.size
       and @designs[place.design].is_undecided()
@@ -74,6 +111,8 @@ fn Trial.next_design_for(self, rig: Str) -> Size? {
 }
 
 fn Trial.assign_next(edit self, rig: Str) -> Order {
+  proved require is_free(@designs, rig)
+
   index = @next_design_for(rig) else return :stop
   edit next = @designs[index].specimens.first_where(each => each.state is :waiting)
     else panic("a design that wants a rig has a waiting specimen")
@@ -83,8 +122,23 @@ fn Trial.assign_next(edit self, rig: Str) -> Order {
 
 // Gives up on a rig that may never answer again, as if it had reported a fault.
 pub fn Trial.retire(edit self, rig: Str) {
-  claim @designs.size == old @designs.size
+  claim @rules == old @rules and have_same_terms(old @designs, @designs)
   claim every index, was in old @designs { failures(@designs[index]) == failures(was) }
+  claim is_free(@designs, rig)
+
+  // Its own specimen keeps its counts, and no other is touched.
+  claim every index, tried in old @designs {
+    every at, was in tried.specimens {
+      now = @designs[index].specimens[at]
+      if holds(rig, tried, was) {
+        now.state == (if was.wear.session is none { :waiting } else { :rig_fault })
+          and now.wear == was.wear
+          and now.sound_at == was.sound_at
+      } else {
+        now == was
+      }
+    }
+  }
 
   place = @place_on(rig) else return
   @designs[place.design].specimens[place.specimen].stop_for_rig_fault()
@@ -92,6 +146,8 @@ pub fn Trial.retire(edit self, rig: Str) {
 
 // Returns the rigs that an undecided design is waiting on.
 pub fn Trial.busy_rigs(self) -> List<Text> {
+  claim every rig: Text { result.has(rig) == not is_free(@designs, rig) }
+
   @designs
     .filter(each => each.is_undecided())
     .flat_map(each => each.specimens.filter_map(seal => if seal.state is :on_rig {

@@ -77,6 +77,15 @@ test "a rig that has miscounted gets no work until it's restarted" {
   expect trial.step(empty("north"), 100) == :fit("A2")
 }
 
+test "retiring a rig stops its own specimen, and sends back one that wasn't fitted" {
+  var trial = trial_of(["A"], 1)
+  for rig in ["north", "south", "east"] { _ = trial.step(empty(rig), 100) }
+  _ = trial.step(holding("north", "A1", 0), 100)
+  for rig in ["north", "south", "west"] { trial.retire(rig) }
+  expect trial.designs[0].specimens.map(each => each.state) == [:rig_fault, :waiting, :on_rig]
+  expect trial.busy_rigs() == ["east"]
+}
+
 type RigName = north | south
 type Life = Int where 0 <= it <= 16
 type FewStrokes = Int where 1 <= it <= 6
