@@ -22,3 +22,12 @@ pub spec fn have_same_terms(was: [Design], now: [Design]) -> Bool {
       and every at, seal in tried.specimens { now[index].specimens[at].label == seal.label }
   }
 }
+
+// A waiting specimen has been given to this rig, and its counts are as they were.
+pub spec fn is_assigned(rig: Str, was: Specimen, now: Specimen) -> Bool {
+  was.state is :waiting
+    and now.state is :on_rig
+    and now.rig == rig
+    and now.wear == was.wear
+    and now.sound_at == was.sound_at
+}

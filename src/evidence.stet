@@ -42,7 +42,6 @@ pub spec fn counts_exactly(was: Specimen, now: Specimen, status: Status) -> Bool
     now.wear.confirmed == was.wear.confirmed
       and now.wear.unconfirmed
         == was.wear.unconfirmed + was.wear.ordered - was.wear.seen + status.strokes
-      and now.wear.ordered == status.strokes
   }
 }
 
@@ -104,6 +103,22 @@ pub spec fn acts_on_a_due_check(
   if shows_leak(status, rules) { return now.state is :leaked }
   now.sound_at == now.wear.confirmed
     and (now.state is :survived) == (now.sound_at >= rules.target_strokes)
+}
+
+// All the rules above.
+pub spec fn follows_from(was: Specimen, now: Specimen, status: Status, rules: Rules) -> Bool {
+  counts_exactly(was, now, status)
+    and stops_only_for_a_fault(was, now, status)
+    and fails_only_by_a_leak(was, now, status, rules)
+    and survives_only_by_a_check(was, now, status, rules)
+    and acts_on_a_due_check(was, now, status, rules)
+}
+
+// An order is never forgotten while the rig could still carry it out, and none is made up.
+// `stop_at` is the count in the order that this status led to, if any.
+pub spec fn remembers_orders(was: Specimen, now: Specimen, stop_at: Int?) -> Bool {
+  so_far = if now.wear.session == was.wear.session { was.wear.ordered } else { Int(now.wear.seen) }
+  now.wear.ordered == max(so_far, stop_at else 0)
 }
 
 // The record allows for every stroke of this order. It goes no further than the plan's limit, the

@@ -107,15 +107,9 @@ pub fn Specimen.stop_for_rig_fault(edit self) {
 pub fn Specimen.observe(edit self, status: Status, rules: Rules) {
   require @state is :on_rig
   claim @label == old @label
-  claim evidence.counts_exactly(old self, self, status)
-  claim evidence.stops_only_for_a_fault(old self, self, status)
-  claim evidence.fails_only_by_a_leak(old self, self, status, rules)
-  claim evidence.survives_only_by_a_check(old self, self, status, rules)
-  claim evidence.acts_on_a_due_check(old self, self, status, rules)
+  claim evidence.follows_from(old self, self, status, rules)
+  claim evidence.remembers_orders(old self, self, none)
   claim truth.stays_true(old self, self, status, rules)
-
-  // An order is never forgotten while the rig could still carry it out.
-  claim if @wear.session == old @wear.session { @wear.ordered == old @wear.ordered }
 
   if status.fault is not none { return @stop_for_rig_fault() }
   if status.specimen != @label { return }

@@ -1,9 +1,11 @@
 // The whole state of a trial, and the choice of each rig's next order. It uses no ports.
 import json { Json }
-import ./allocation { have_same_terms, holds, is_free }
+import ./allocation { have_same_terms, holds, is_assigned, is_free }
 import ./design { Design }
+import ./evidence
 import ./protocol { Order, Status }
 import ./specimen { Rules, Specimen, Strokes }
+import ./truth
 
 pub type Trial {
   pub readonly rules: Rules,
@@ -159,8 +161,28 @@ pub fn Trial.busy_rigs(self) -> List<Text> {
 
 // Takes in a rig's status, and returns what the rig should do now.
 pub fn Trial.step(edit self, status: Status, strokes_ahead: Strokes) -> Order {
+  claim @rules == old @rules and have_same_terms(old @designs, @designs)
+
+  // The rig's own specimen changes only as its status shows. Any other is left alone, unless it's
+  // given to this rig.
+  claim every index, tried in old @designs {
+    every at, was in tried.specimens {
+      now = @designs[index].specimens[at]
+      if holds(status.rig, tried, was) {
+        evidence.follows_from(was, now, status, @rules)
+          and evidence.remembers_orders(
+            was,
+            now,
+            if result is :pump(stop_at) { stop_at } else { none },
+          )
+          and truth.stays_true(was, now, status, @rules)
+      } else {
+        now == was or is_assigned(status.rig, was, now)
+      }
+    }
+  }
+
   // A design that has its verdict never changes again.
-  claim @rules == old @rules and @designs.size == old @designs.size
   claim every index, was in old @designs {
     if not was.is_undecided() { @designs[index] == was }
   }
