@@ -88,15 +88,27 @@ pub spec fn survives_only_by_a_check(
     and (now.state is :survived) == (now.sound_at >= rules.target_strokes)
 }
 
-// A check is due at the target, and at each multiple of the interval. Its result is never ignored.
+// A check is due at the target, and at each multiple of the interval. With strokes in doubt, one is
+// also due at the last count that can't be past the target.
+spec fn next_check(sound_at: Int, unconfirmed: Int, rules: Rules) -> Int {
+  interval = Int(rules.check_every_strokes)
+  usual = min((sound_at / interval + 1) * interval, rules.target_strokes)
+  last_sure = rules.target_strokes - unconfirmed
+  if sound_at < last_sure < usual { last_sure } else { usual }
+}
+
+pub spec fn is_check_due(seal: Specimen, rules: Rules) -> Bool {
+  seal.wear.confirmed >= next_check(seal.sound_at, seal.wear.unconfirmed, rules)
+}
+
+// The result of a check that's due is never ignored.
 pub spec fn acts_on_a_due_check(
   was: Specimen,
   now: Specimen,
   status: Status,
   rules: Rules,
 ) -> Bool {
-  interval = Int(rules.check_every_strokes)
-  is_due = now.wear.confirmed >= min((was.sound_at / interval + 1) * interval, rules.target_strokes)
+  is_due = now.wear.confirmed >= next_check(was.sound_at, now.wear.unconfirmed, rules)
   if not is_about(status, was) or shows_miscount(status, was) { return true }
   if not is_due or not shows_check(status) { return true }
 
@@ -121,16 +133,18 @@ pub spec fn remembers_orders(was: Specimen, now: Specimen, stop_at: Int?) -> Boo
   now.wear.ordered == max(so_far, stop_at else 0)
 }
 
-// The record allows for every stroke of this order. It goes no further than the plan's limit, the
-// target, or an interval after the last check.
+// The record allows for every stroke of this order, which goes as far as it can without passing the
+// plan's limit or the next check.
 pub spec fn may_pump_to(
   stop_at: Int,
   seal: Specimen,
   rules: Rules,
   strokes_ahead: Strokes,
 ) -> Bool {
+  until_check = next_check(seal.sound_at, seal.wear.unconfirmed, rules) - seal.wear.confirmed
   strokes = stop_at - seal.wear.seen
   stop_at <= seal.wear.ordered
+    and strokes == min(until_check, strokes_ahead)
     and 1 <= strokes <= strokes_ahead
     and seal.wear.confirmed + strokes <= rules.target_strokes
     and seal.wear.confirmed + strokes <= seal.sound_at + rules.check_every_strokes

@@ -135,7 +135,7 @@ pub fn Specimen.order_strokes(edit self, rules: Rules, strokes_ahead: Strokes) -
   claim @wear.session == old @wear.session and @wear.seen == old @wear.seen
   claim @wear.ordered == max(old @wear.ordered, result else 0)
 
-  claim (result is none) == ((old self).strokes_until_check(rules) == 0)
+  claim (result is none) == evidence.is_check_due(self, rules)
   claim if result is some(stop_at) { evidence.may_pump_to(stop_at, self, rules, strokes_ahead) }
 
   strokes = min(@strokes_until_check(rules), strokes_ahead)

@@ -1,6 +1,8 @@
 // The whole state of a trial, and the choice of each rig's next order. It uses no ports.
 import json { Json }
-import ./allocation { have_same_terms, holds, is_assigned, is_free }
+import ./allocation {
+  has_work, have_same_terms, holds, is_assigned, is_free, is_order_for, was_fair_choice,
+}
 import ./design { Design }
 import ./evidence
 import ./protocol { Order, Status }
@@ -107,6 +109,15 @@ fn Trial.next_design_for(self, rig: Str) -> Size? {
     }
   }
 
+  claim if result is some(chosen) {
+    every index, other in @designs {
+      if wants_a_rig(other) and turns_on(@designs[chosen], rig) == turns_on(other, rig) {
+        started(@designs[chosen]) < started(other)
+          or (started(@designs[chosen]) == started(other) and chosen <= index)
+      }
+    }
+  }
+
   best =
     try @designs.find_min_by(each => (not wants_a_rig(each), turns_on(each, rig), started(each)))
   if wants_a_rig(@designs[best]) { best } else { none }
@@ -114,6 +125,11 @@ fn Trial.next_design_for(self, rig: Str) -> Size? {
 
 fn Trial.assign_next(edit self, rig: Str) -> Order {
   proved require is_free(@designs, rig)
+  claim every index, tried in old @designs {
+    every at, was in tried.specimens {
+      if @designs[index].specimens[at].state != was.state { was_fair_choice(@designs, index, rig) }
+    }
+  }
 
   index = @next_design_for(rig) else return :stop
   edit next = @designs[index].specimens.first_where(each => each.state is :waiting)
@@ -182,6 +198,52 @@ pub fn Trial.step(edit self, status: Status, strokes_ahead: Strokes) -> Order {
     }
   }
 
+  // Every order but `stop` is for the specimen that the rig now holds, of an undecided design.
+  claim (result is :stop) == is_free(@designs, status.rig)
+  claim every tried in @designs {
+    every seal in tried.specimens {
+      if holds(status.rig, tried, seal) {
+        is_order_for(seal, result, status, @rules, strokes_ahead)
+      }
+    }
+  }
+
+  // It isn't kept waiting for a specimen that it has already fitted.
+  claim every index, tried in old @designs {
+    every at, was in tried.specimens {
+      if holds(status.rig, tried, was)
+          and status.specimen == was.label
+          and @designs[index].specimens[at].state is :on_rig {
+        result is :pump(_) | :check
+      }
+    }
+  }
+
+  // Only a healthy rig is given a specimen. That's the first one waiting, of a fair choice of
+  // design.
+  claim every index, tried in old @designs {
+    every at, was in tried.specimens {
+      if was.state is :waiting and @designs[index].specimens[at].state is not :waiting {
+        result == :fit(was.label)
+          and status.fault is none
+          and @miscounted.get(status.rig) != status.session
+          and was_fair_choice(@designs, index, status.rig)
+          and every earlier in tried.specimens[..at] { earlier.state is not :waiting }
+      }
+    }
+  }
+
+  // A rig is marked for a miscount of its own specimen, and for nothing else.
+  claim every rig: Text {
+    has_miscounted = rig == status.rig and any tried in old @designs {
+      any was in tried.specimens {
+        holds(rig, tried, was) and evidence.shows_miscount(status, was)
+      }
+    }
+
+    @miscounted.get(rig) == if has_miscounted { status.session } else { (old @miscounted).get(rig) }
+  }
+
   // A design that has its verdict never changes again.
   claim every index, was in old @designs {
     if not was.is_undecided() { @designs[index] == was }
@@ -194,8 +256,10 @@ pub fn Trial.step(edit self, status: Status, strokes_ahead: Strokes) -> Order {
   }
 
   // A healthy rig is left idle only if no undecided design has a specimen waiting.
-  claim if result is :stop and @fault_of(status) is none {
-    every candidate in @designs { not wants_a_rig(candidate) }
+  claim if result is :stop
+      and status.fault is none
+      and @miscounted.get(status.rig) != status.session {
+    every tried in @designs { not has_work(tried) }
   }
 
   if @place_on(status.rig) is some(place) {

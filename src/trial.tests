@@ -77,6 +77,14 @@ test "a rig that has miscounted gets no work until it's restarted" {
   expect trial.step(empty("north"), 100) == :fit("A2")
 }
 
+test "another specimen's count isn't a miscount" {
+  var trial = trial_of(["A"], 1)
+  _ = trial.step(empty("north"), 100)
+  _ = trial.step(holding("north", "A1", 0), 100)
+  other = Status { ..holding("north", "A1", 11), specimen: each("A2", none) }
+  expect trial.step(other, 100) == :fit("A1") and trial.fault_of(other) is none
+}
+
 test "retiring a rig stops its own specimen, and sends back one that wasn't fitted" {
   var trial = trial_of(["A"], 1)
   for rig in ["north", "south", "east"] { _ = trial.step(empty(rig), 100) }
