@@ -7,6 +7,7 @@ import client
 import io
 import settings
 import sockets
+import web
 import ./plan { Plan }
 import ./report
 import ./rig { Rig }
@@ -25,6 +26,10 @@ Options is cli.Cli { command as "COMMAND" }
 const failed: u8 = 1
 const bad_plan: u8 = 2
 const out_of_time: u8 = 3
+
+// Every order that starts work goes through `Worker.poll`, which sends only what has been saved.
+claim never uses Rig.send except [Worker.poll]
+claim never uses web.Client.post except [Rig.send, Rig.stop]
 
 fn Options.folder(self) -> Path {
   match @command {

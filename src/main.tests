@@ -5,11 +5,15 @@ import server/scenarios {
   run_command, set_disk_fault, set_peer, start_command, wait, write_file,
 }
 import ./lab { Lab }
-import ./protocol { Order }
+import ./protocol { Order, Status }
 import ./trial { Trial }
 
 // The rigs north and south, which each make ten strokes a second.
-shared type FakeRigs { world: Lab, pumped_until_ms: Int? = none }
+shared type FakeRigs {
+  world: Lab,
+  pumped_until_ms: Int? = none,
+  last_read: Map<Text, Status> = Map(),
+}
 
 fn FakeRigs.new() -> FakeRigs {
   lives: [(Str, Int)] = [
@@ -41,7 +45,11 @@ FakeRigs is Peers {
   fn respond(edit self, request: PeerRequest) -> FakeResponse {
     @pump_until(request.at.ms())
     order: Order = match request.route {
-      ["GET", "status"] => return FakeResponse { body: json.encode(@world.status(request.peer)) }
+      ["GET", "status"] => {
+        status = @world.status(request.peer)
+        @last_read[request.peer] = status
+        return FakeResponse { body: json.encode(status) }
+      }
       ["POST", "fit"] => :fit(request.text_at("specimen"))
       ["POST", "pump"] => :pump(request.int_at("stop_at"))
       ["POST", "check"] => :check
@@ -252,6 +260,34 @@ test "a silent rig holds up no other, and retiring it lets the trial end" {
 
 fn saved_trial() -> Trial {
   json.decode_saved<Trial>(read_file("trial/saved/trial.json") else panic("nothing was saved"))
+}
+
+test "every count that's read is saved, and a rig pumps only as far beyond it as the plan says" {
+  ahead = each(30, 100, 150)
+  with_plan(() => {
+    edit_plan(`"rigs"`, "\"strokes_ahead\": {ahead}, \"rigs\"")
+    worker = start_command("run trial")
+    var furthest = 0
+
+    // It looks halfway between the polls.
+    wait(5s)
+    while worker.exit_code() is none {
+      for tried in saved_trial().designs.filter(each => each.is_undecided()) {
+        for seal in tried.specimens {
+          rig = seal.rig else continue
+          status = Peers.last_read[rig]
+          if seal.state is not :on_rig or status.specimen != seal.label { continue }
+          stop_at = Peers.world.rigs[rig].stop_at
+          expect seal.wear.seen == status.strokes and stop_at == seal.wear.ordered
+          furthest = max(furthest, stop_at - status.strokes)
+        }
+      }
+
+      wait(10s)
+    }
+
+    expect worker.exit_code() == 0 and furthest == ahead
+  })
 }
 
 // Runs the trial to its end. No rig has a fault, so no specimen may be blamed on one.

@@ -7,6 +7,7 @@ import ./plan { Plan }
 import ./protocol { Order, Status }
 import ./report
 import ./rig { Rig }
+import ./specimen { Strokes }
 import ./store { Store }
 import ./trial { Trial }
 
@@ -34,6 +35,10 @@ pub data Worker { wanted: Plan, rigs: List<Rig>, disk: Store }
 // Runs the trial until every design has its verdict, the deadline comes or the task is canceled,
 // and returns it. However it ends, the rigs are told to stop.
 pub fn Worker.run(self) -> Trial {
+  // No rig is driven until this worker has the lock, and has saved the trial that it starts from.
+  claim before Store.load(_, _) { Store.lock returned _ }
+  claim before Worker.drive_until_deadline(_) { Store.load returned _ and Store.save returned _ }
+
   _lock = @disk.lock()
   loaded = @disk.load(@wanted)
   var results = copy loaded
@@ -85,6 +90,17 @@ fn Worker.drive(self, driven: Rig) {
 // Reads the rig's status and sends its next order. Returns what's wrong with the rig, if anything.
 // Silence isn't a fault, since it's what a power cut looks like.
 fn Worker.poll(self, driven: Rig) -> Text? {
+  // A rig is sent only the order that was saved for the status that it gave, and for that session.
+  claim before Rig.send(to, session, sent) {
+    to.name == driven.name
+      and last Rig.status(from) returned given
+      and from.name == driven.name
+      and last Worker.advance(_, taken) returned advanced
+      and taken == given
+      and session == given.session
+      and sent == advanced.0
+  }
+
   status = driven.status() catch e { return "no status: {e.operator_message()}" }
 
   // A save that has begun is finished, so that the last report agrees with the disk.
@@ -104,9 +120,26 @@ fn Worker.poll(self, driven: Rig) -> Text? {
 
 // The order is saved before it's sent, so the saved trial allows for every stroke that a rig makes.
 fn Worker.advance(self, status: Status) -> (Order, Text?) {
+  // It takes one step from the latest trial, and whatever that changes is saved.
+  claim if succeeds {
+    last Saved.get returned latest and {
+      (next, next_order) = stepped(latest, status, @wanted.strokes_ahead)
+      result.0 == next_order
+        and (next == latest
+          or (last Store.save(_, saved) returned _
+            and identical(saved, next)
+            and last Saved.set(known) returned _
+            and identical(known, next)))
+    }
+  }
+
+  // The other tasks never see a trial that isn't on the disk.
+  claim before Saved.set(known) {
+    last Store.save(_, saved) returned _ and identical(saved, known)
+  }
+
   before = Saved.get()
-  var after = copy before
-  order = after.step(status, @wanted.strokes_ahead)
+  (after, order) = stepped(before, status, @wanted.strokes_ahead)
   if after != before {
     @disk.save(after)
     Saved.set(after)
@@ -114,6 +147,12 @@ fn Worker.advance(self, status: Status) -> (Order, Text?) {
   }
 
   (order, after.fault_of(status))
+}
+
+fn stepped(before: Trial, status: Status, strokes_ahead: Strokes) -> (Trial, Order) {
+  var after = copy before
+  order = after.step(status, strokes_ahead)
+  (after, order)
 }
 
 fn log_news(before: Trial, after: Trial) {
