@@ -56,6 +56,9 @@ fn run_trial(runner: Worker) -> u8 {
 }
 
 fn carry_out(options: Options, wanted: Plan) -> u8 {
+  // A retired rig gets no client, so it can't be called.
+  claim before Rig.new(planned) { not planned.is_retired }
+
   disk = Store.new(options.folder())
   rigs = wanted.rigs.filter(each => not each.is_retired).map(each => Rig.new(each))
   match options.command {

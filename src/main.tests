@@ -161,6 +161,9 @@ test "the terms of a trial can't change once it has begun" {
     expect run_command("run trial").exit_code == 0
     for (from, to) in [
       (`"target_strokes": 300`, `"target_strokes": 200`),
+      (`"check_every_strokes": 200`, `"check_every_strokes": 100`),
+      (`"max_leak_ml_per_minute": 5`, `"max_leak_ml_per_minute": 60`),
+      ("Leather", "Hide"),
       ("L3", "L4"),
       (`"survivors_needed": 2`, `"survivors_needed": 1`),
     ] {
@@ -255,6 +258,17 @@ test "a silent rig holds up no other, and retiring it lets the trial end" {
     finished = run_command("run trial")
     expect finished.exit_code == 0 and finished.stdout.contains("Leather: inconclusive")
     expect finished.stdout.contains("L1  north  stopped by a rig fault: 100 confirmed strokes")
+  })
+}
+
+test "a retired rig is never called, even if it would answer" {
+  with_plan(() => {
+    edit_plan(`"name": "north"`, `"name": "north", "is_retired": true`)
+    since = checkpoint()
+    finished = run_command("run trial")
+    expect finished.exit_code == 0 and not finished.stdout.contains("north")
+    calls = since.outgoing_calls("")
+    expect not calls.is_empty() and calls.all(call => call.peer == "south")
   })
 }
 

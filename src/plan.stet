@@ -2,6 +2,7 @@
 import json { Json }
 import system
 import time
+import ./allocation
 import ./design { Design, Needed }
 import ./specimen { Rules, Specimen, Strokes }
 import ./trial { Trial }
@@ -34,7 +35,23 @@ fn are_distinct(names: [Name]) -> Bool { Set.of(names).size == names.size }
 
 pub fn Plan.is_past_deadline(self, now: Moment) -> Bool { now >= @deadline }
 
+// The trial has this plan's target, check interval, leak limit, designs and specimens.
+pub spec fn Plan.describes(self, results: Trial) -> Bool {
+  results.rules.target_strokes == @target_strokes
+    and results.rules.check_every_strokes == @check_every_strokes
+    and results.rules.max_leak_ml_per_minute == @max_leak_ml_per_minute
+    and results.designs.size == @designs.size
+    and every index, tried in results.designs {
+      tried.name == @designs[index].name
+        and tried.survivors_needed == @designs[index].survivors_needed
+        and tried.specimens.size == @designs[index].specimens.size
+        and every at, seal in tried.specimens { seal.label == @designs[index].specimens[at] }
+    }
+}
+
 pub fn Plan.new_trial(self) -> Trial {
+  claim @describes(result)
+
   rules = Rules {
     target_strokes: @target_strokes,
     check_every_strokes: @check_every_strokes,
@@ -56,6 +73,12 @@ pub table Mismatch | message: LogLine {
 }
 
 pub fn Plan.check_against(self, saved: Trial) {
+  // Nothing else that's edited in the plan stops a trial from being resumed.
+  claim succeeds
+    == (@describes(saved) and every name: Text {
+      allocation.is_free(saved.designs, name) or any rig in @rigs { rig.name == name }
+    })
+
   fresh = @new_trial()
   if saved.rules != fresh.rules { fail Mismatch.rules }
   if saved.designs.map(plan_of) != fresh.designs.map(plan_of) { fail Mismatch.designs }

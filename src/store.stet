@@ -13,6 +13,8 @@ fn Store.file(self) -> Path { "{@folder}/trial.json" }
 
 // Returns the saved trial, or a new one if none has been saved.
 pub fn Store.load(self, wanted: Plan) -> Trial {
+  claim if succeeds { wanted.describes(result) }
+
   contents = io.read(@file()) catch io.Error { reason: :missing, .. } { return wanted.new_trial() }
   saved = json.decode_saved<Trial>(contents) catch e {
     fail error.other("{@file().display()} is damaged: {e}")

@@ -3,6 +3,7 @@ import clock
 import semaphore
 import system
 import tasks
+import ./allocation
 import ./plan { Plan }
 import ./protocol { Order, Status }
 import ./report
@@ -37,19 +38,10 @@ pub data Worker { wanted: Plan, rigs: List<Rig>, disk: Store }
 pub fn Worker.run(self) -> Trial {
   // No rig is driven until this worker has the lock, and has saved the trial that it starts from.
   claim before Store.load(_, _) { Store.lock returned _ }
-  claim before Worker.drive_until_deadline(_) { Store.load returned _ and Store.save returned _ }
+  claim before Worker.drive_until_deadline(_) { Worker.resume returned _ }
 
   _lock = @disk.lock()
-  loaded = @disk.load(@wanted)
-  var results = copy loaded
-  for each in @wanted.rigs {
-    if each.is_retired { results.retire(each.name) }
-  }
-
-  // Even with no change, the last worker may have been killed before its save was durable.
-  @disk.save(results)
-  log_news(loaded, results)
-
+  results = @resume()
   with Saved = Latest { results }, Turns = semaphore.Semaphore.new(1) {
     @drive_until_deadline() catch e {
       @stop_rigs()
@@ -59,6 +51,35 @@ pub fn Worker.run(self) -> Trial {
     @stop_rigs()
     Saved.get()
   }
+}
+
+// Returns the trial to start from, once it's saved.
+fn Worker.resume(self) -> Trial {
+  claim if succeeds {
+    last Store.save(_, saved) returned _ and identical(saved, result)
+  }
+
+  // The retired rigs give up their specimens, and no other rig does.
+  claim before Trial.retire(_, name) {
+    @wanted.rigs.any(each => each.is_retired and each.name == name)
+  }
+
+  claim if succeeds {
+    every each in @wanted.rigs {
+      if each.is_retired { allocation.is_free(result.designs, each.name) }
+    }
+  }
+
+  loaded = @disk.load(@wanted)
+  var results = copy loaded
+  for each in @wanted.rigs {
+    if each.is_retired { results.retire(each.name) }
+  }
+
+  // Even with no change, the last worker may have been killed before its save was durable.
+  @disk.save(results)
+  log_news(loaded, results)
+  results
 }
 
 fn Worker.drive_until_deadline(self) {
