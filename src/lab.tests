@@ -5,6 +5,9 @@ import ./trial { Trial }
 // A seal leaks once it has had more than `life` strokes.
 pub data Seal { life: Int, strokes: Int = 0 }
 
+// Work that takes a while, during which the rig goes on answering.
+pub type Job = fit(label: Text) | check
+
 pub data Rig {
   session: Int = 0,
   count: Int = 0,
@@ -12,9 +15,12 @@ pub data Rig {
   fitted: Text? = none,
   check: Check? = none,
   fault: Text? = none,
+  job: Job? = none,
+  job_time_left: Int = 0,
 }
 
-pub data Lab { rigs: Map<Text, Rig>, seals: Map<Text, Seal> }
+// Time is counted in strokes. With a `job_time` of 0, a fitting or a check is over at once.
+pub data Lab { rigs: Map<Text, Rig>, seals: Map<Text, Seal>, job_time: Int = 0 }
 
 pub fn Lab.new(rigs: [Str], lives: [(Str, Int)]) -> Lab {
   var lab = Lab { rigs: Map(), seals: Map() }
@@ -48,19 +54,52 @@ pub fn Lab.obey(edit self, name: Str, session: Str, order: Order) -> Bool {
 
   match order {
     :stop => rig.stop_at = 0
-    :fit(label) => if rig.fitted != label { rig = Rig { session: rig.session + 1, fitted: label } }
-    :pump(stop_at) => rig.stop_at = stop_at
+    :fit(label) => if rig.fitted != label {
+      rig.stop_at = 0
+      @begin(name, :fit(label))
+    }
+    :pump(stop_at) => {
+      if rig.job is not none { return false }
+      rig.stop_at = stop_at
+    }
     :check => {
-      if rig.count < rig.stop_at { return false }
-      seal = @seals[rig.fitted else panic("an empty rig was told to check")]
-      rig.check = leak_of(rig, if seal.strokes > seal.life { 50 } else { 1 })
+      if rig.count < rig.stop_at or rig.job is some(:fit(_)) { return false }
+      @begin(name, :check)
     }
   }
 
   true
 }
 
-// Lets every rig make up to this many strokes.
+// A repeated order doesn't restart the job.
+fn Lab.begin(edit self, name: Str, job: Job) {
+  edit rig = @rigs[name]
+  if rig.job == job { return }
+  rig.job = job
+  rig.job_time_left = @job_time
+  @work_on_job(name, 0)
+}
+
+fn Lab.work_on_job(edit self, name: Str, time: Int) {
+  edit rig = @rigs[name]
+  job = copy rig.job else return
+  rig.job_time_left -= time
+
+  // The old specimen comes out some time before the new one is confirmed.
+  if job is :fit(_) and rig.job_time_left * 2 <= @job_time { rig.fitted = none }
+  if rig.job_time_left > 0 { return }
+
+  rig.job = none
+  match job {
+    :fit(label) => rig = Rig { session: rig.session + 1, fitted: label }
+    :check => {
+      seal = @seals[rig.fitted else panic("an empty rig was told to check")]
+      rig.check = leak_of(rig, if seal.strokes > seal.life { 50 } else { 1 })
+    }
+  }
+}
+
+// Lets every rig make up to this many strokes, or spend that long on its job.
 pub fn Lab.pump(edit self, most: Int) {
   for _, edit rig in @rigs {
     strokes = min(most, rig.stop_at - rig.count)
@@ -68,8 +107,11 @@ pub fn Lab.pump(edit self, most: Int) {
     rig.count += strokes
     @seals[rig.fitted else panic("an empty rig was told to pump")].strokes += strokes
   }
+
+  for name in @rigs.keys() { @work_on_job(name, most) }
 }
 
+// A job that was under way is forgotten.
 pub fn Lab.cut_power(edit self, name: Str) {
   edit rig = @rigs[name]
   rig = Rig { session: rig.session + 1, fitted: rig.fitted, fault: rig.fault }
@@ -78,6 +120,7 @@ pub fn Lab.cut_power(edit self, name: Str) {
 pub fn Lab.break_down(edit self, name: Str) {
   @rigs[name].fault = "burst hose"
   @rigs[name].stop_at = 0
+  @rigs[name].job = none
 }
 
 pub fn Lab.repair(edit self, name: Str) {
@@ -92,6 +135,8 @@ pub fn Lab.expect_truth_of(self, results: Trial) {
     for specimen in tried.specimens {
       seal = @seals[specimen.label]
       expect specimen.wear.confirmed <= seal.strokes and specimen.sound_at <= seal.life
+      expect seal.strokes <= specimen.wear.at_most() + specimen.wear.ordered - specimen.wear.seen
+      if specimen.state is :waiting { expect seal.strokes == 0 }
       if specimen.state is :survived { expect seal.strokes >= target and seal.life >= target }
       if specimen.state is :leaked { expect seal.life < specimen.wear.at_most() }
     }

@@ -37,6 +37,9 @@ fn FakeRigs.lose_power(edit self, now_ms: Int) {
   for name in ["north", "south"] { @world.cut_power(name) }
 }
 
+// A fitting or a check then lasts for more than two polls.
+fn FakeRigs.slow_down(edit self) { @world.job_time = 250 }
+
 fn FakeRigs.break_down(edit self, name: Str) { @world.break_down(name) }
 
 fn FakeRigs.repair(edit self, name: Str) { @world.repair(name) }
@@ -321,6 +324,25 @@ test "a power cut of the whole site counts no stroke twice, and none that wasn't
     Peers.lose_power(checkpoint().at)
     wait(5m)
     finish_truthfully()
+  })
+}
+
+test "rigs that are slow to fit and check give true verdicts, whenever the power is cut" {
+  delay = 5s + 10s * each(0..24)
+  with_plan(() => {
+    Peers.slow_down()
+    worker = start_command("run trial")
+    wait(delay)
+    expect worker.exit_code() is none
+    if delay < 30s {
+      expect run_command("report trial").stdout.count("to be fitted") == 2
+    }
+
+    power_loss()
+    Peers.lose_power(checkpoint().at)
+    finish_truthfully()
+    expect run_command("report trial").stdout.contains("Nitrile: passed")
+    expect saved_trial().designs[0].specimens.count(each => each.state is :leaked) == 2
   })
 }
 

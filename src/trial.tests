@@ -1,7 +1,7 @@
 import ./lab { Lab }
 import ./protocol { Check }
 
-const one_check = Rules { target_strokes: 10, check_every_strokes: 10, max_leak_ml_per_minute: 0 }
+const one_check = Rules { target_strokes: 10, check_every_strokes: 10, max_leak_ml_per_minute: 5 }
 
 // Each design has three specimens, such as A1 to A3.
 fn trial_of(names: [Str], survivors_needed: design.Needed) -> Trial {
@@ -96,6 +96,7 @@ test "retiring a rig stops its own specimen, and sends back one that wasn't fitt
 
 type RigName = north | south
 type Life = Int where 0 <= it <= 16
+type JobTime = Int where 0 <= it <= 8
 type FewStrokes = Int where 1 <= it <= 6
 
 type Event =
@@ -113,14 +114,66 @@ fn serve_both(edit trial: Trial, edit rigs: Lab) {
   }
 }
 
+// Serves the rigs, and lets a stroke's time pass, until `is_done`.
+fn serve_until(edit trial: Trial, edit rigs: Lab, is_done: fn(Trial, Lab) -> Bool) {
+  for _ in 0..200 {
+    serve_both(edit trial, edit rigs)
+    if is_done(trial, rigs) { return }
+    rigs.pump(1)
+  }
+
+  panic("it never happened")
+}
+
+// A1 leaks, and the others are good.
+fn slow_rigs() -> Lab {
+  lives: [(Str, Int)] = [("A1", 5), ("A2", 99), ("A3", 99), ("B1", 99), ("B2", 99), ("B3", 99)]
+  Lab { ..Lab.new(["north", "south"], lives), job_time: 6 }
+}
+
+test "a power cut during a fitting or a check costs no strokes, and the job is done again" {
+  job = each(lab.Job.fit("A1"), lab.Job.check)
+  time_left = each(1..=6)
+  var trial = trial_of(["A", "B"], 1), rigs = slow_rigs()
+  serve_until(edit trial, edit rigs, (_, now) => {
+    now.rigs["north"].job == job and now.rigs["north"].job_time_left == time_left
+  })
+
+  rigs.cut_power("north")
+  serve_until(edit trial, edit rigs, (now, _) => now.undecided_count() == 0)
+  first = trial.designs[0].specimens[0]
+  expect first.state == :leaked and first.wear.at_most() == 10 and rigs.seals["A1"].strokes == 10
+  expect trial.designs.all(tried => tried.survivors() == 1)
+}
+
+test "a verdict during a fitting or a check frees the rig, and leaves its specimen as it was" {
+  job = each(lab.Job.fit("A2"), lab.Job.check)
+  var trial = trial_of(["A", "B"], 3), rigs = slow_rigs()
+
+  // A third rig, which is served by hand, has A1. B1 goes to north, and A2 to south.
+  expect trial.step(empty("east"), 100) == :fit("A1")
+  serve_until(edit trial, edit rigs, (_, now) => now.rigs["south"].job == job)
+  _ = trial.finish("east", "A1", 9)
+  dropped = copy trial.designs[0]
+  strokes = rigs.seals["A2"].strokes
+  expect not dropped.is_undecided() and dropped.specimens[1].is_on("south")
+
+  serve_both(edit trial, edit rigs)
+  expect rigs.rigs["south"].job == lab.Job.fit("B3")
+  serve_until(edit trial, edit rigs, (now, _) => now.designs[1].survivors() == 2)
+  expect trial.designs[0] == dropped and rigs.seals["A2"].strokes == strokes
+}
+
 test "whatever happens to the rigs, the results are true to the seals" (
   lives: [Life; 6],
+  job_time: JobTime,
   events: List<Event>,
 ) {
   rules = Rules { target_strokes: 10, check_every_strokes: 4, max_leak_ml_per_minute: 5 }
   var trial = Trial.new(rules, trial_of(["A", "B"], 2).designs)
   labels: [Str] = ["A1", "A2", "A3", "B1", "B2", "B3"]
   var rigs = Lab.new(["north", "south"], List.filled_by(6, i => (labels[i], Int(lives[i]))))
+  rigs.job_time = job_time
   var held = List<(Status, Order)>()
 
   // Generated lists are short, so the events are repeated to reach the later part of the trial.
@@ -142,6 +195,7 @@ test "whatever happens to the rigs, the results are true to the seals" (
 
     serve_both(edit trial, edit rigs)
     rigs.pump(1)
+    rigs.expect_truth_of(trial)
   }
 
   for rig in RigName.all { rigs.repair(rig.name) }
