@@ -19,7 +19,7 @@ The report has a section like this for each design:
 
     Leather: failed (0 of 4 survived, 3 needed)
       L1  north  failed between 2,000 and 3,000 strokes
-      L2  east   failed between 1,000 and 2,000 strokes
+      L2  south  failed between 1,000 and 2,000 strokes
       ...
 
 | Verdict | Meaning |

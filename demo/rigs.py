@@ -1,7 +1,8 @@
 """Pretend rigs, to try the worker without hardware: python3 rigs.py [PORT]
 
-Any name is a rig, at http://127.0.0.1:PORT/NAME. The rigs are fast, and lose power at most once
-for each seal. A seal's life depends on the first letter of its label.
+Any name is a rig, at http://127.0.0.1:PORT/NAME. The rigs are fast, but a fitting or a check
+takes a few polls. For each seal, a rig may lose power once as it pumps, and once in one of those
+jobs. A seal's life depends on the first letter of its label.
 This exits after five minutes.
 """
 import json
@@ -13,6 +14,7 @@ import uuid
 from http.server import BaseHTTPRequestHandler, ThreadingHTTPServer
 
 STROKES_PER_SECOND = 2000
+JOB_SECONDS = 0.15
 LIVES = {"L": (1200, 2400), "N": (3500, 9000), "P": (800, 7000)}
 
 lock = threading.Lock()
@@ -23,7 +25,10 @@ seals = {}  # each seal's real life and strokes, which GET /truth shows
 def new_seal(label):
     chance = random.Random(label)
     life = chance.randint(*LIVES.get(label[0], LIVES["P"]))
-    return {"life": life, "strokes": 0, "power_cut_at": chance.randint(1, 6000)}
+    return {
+        "life": life, "strokes": 0, "power_cut_at": chance.randint(1, 6000),
+        "power_cut_in": chance.choice(["fit", "check", None]), "was_cut_in": None,
+    }
 
 
 class Rig:
@@ -33,6 +38,27 @@ class Rig:
 
     def new_session(self):
         self.session, self.strokes, self.stop_at, self.check = uuid.uuid4().hex, 0, 0, None
+        self.job, self.job_ends = None, None
+
+    def begin(self, verb, label):
+        # A repeated order doesn't restart the job.
+        if self.job != (verb, label):
+            self.job, self.job_ends = (verb, label), time.monotonic() + JOB_SECONDS
+
+    def finish_job_if_due(self):
+        if not self.job or time.monotonic() < self.job_ends:
+            return
+        (verb, label), self.job = self.job, None
+        seal = seals[label]
+        if seal["power_cut_in"] == verb:
+            seal["power_cut_in"], seal["was_cut_in"] = None, verb
+            self.new_session()
+        elif verb == "fit":
+            self.specimen = label
+            self.new_session()
+        else:
+            leak = 40 if seal["strokes"] > seal["life"] else 1
+            self.check = {"strokes": self.strokes, "leak_ml_per_minute": leak}
 
     def pump_until_now(self):
         now = time.monotonic()
@@ -58,15 +84,13 @@ class Rig:
         elif order["session"] != self.session:
             return 409
         elif verb == "fit" and order["specimen"] != self.specimen:
-            self.specimen = order["specimen"]
-            seals.setdefault(self.specimen, new_seal(self.specimen))
-            self.new_session()
+            self.specimen, self.stop_at = None, 0
+            seals.setdefault(order["specimen"], new_seal(order["specimen"]))
+            self.begin("fit", order["specimen"])
         elif verb == "pump":
             self.stop_at = order["stop_at"]
         elif verb == "check" and self.strokes >= self.stop_at:
-            seal = seals[self.specimen]
-            leak = 40 if seal["strokes"] > seal["life"] else 1
-            self.check = {"strokes": self.strokes, "leak_ml_per_minute": leak}
+            self.begin("check", self.specimen)
         return 200
 
 
@@ -80,6 +104,7 @@ class Handler(BaseHTTPRequestHandler):
                 _, name, verb = self.path.split("/")
                 rig = rigs.setdefault(name, Rig(name))
                 rig.pump_until_now()
+                rig.finish_job_if_due()
                 if verb == "status":
                     code, answer = 200, rig.status()
                 else:

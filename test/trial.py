@@ -45,6 +45,7 @@ finally:
 report = run.stdout.replace(",", "")
 assert dict(re.findall(r"^(\w+): (\w+) \(", report, re.M)) == VERDICTS, report
 assert "rig fault" not in report, report
+assert {"fit", "check"} <= {seal["was_cut_in"] for seal in seals.values()}, seals
 
 failures = re.findall(r"(\S+) +\S+ +failed between (\d+) and (\d+)", report)
 assert len(failures) == 5 * 7, report
