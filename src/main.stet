@@ -59,6 +59,12 @@ fn carry_out(options: Options, wanted: Plan) -> u8 {
   // A retired rig gets no client, so it can't be called.
   claim before Rig.new(planned) { not planned.is_retired }
 
+  // Every other rig is handed to the worker.
+  claim before run_trial(runner) {
+    runner.rigs.map(each => each.name)
+      == wanted.rigs.filter(each => not each.is_retired).map(each => each.name)
+  }
+
   disk = Store.new(options.folder())
   rigs = wanted.rigs.filter(each => not each.is_retired).map(each => Rig.new(each))
   match options.command {

@@ -1,8 +1,9 @@
 // These tests run the real main on a simulated machine. Each begins on 2027-03-01 at 09:00 UTC.
 import json
 import server/scenarios {
-  CommandResult, FakeResponse, PeerRequest, Peers, checkpoint, peer_address, power_loss, read_file,
-  run_command, set_disk_fault, set_peer, start_command, wait, write_file,
+  CommandResult, FakeResponse, PeerRequest, Peers, becomes_true, checkpoint, move_clock,
+  peer_address, power_loss, read_file, run_command, set_disk_fault, set_peer, start_command, wait,
+  write_file,
 }
 import ./lab { Lab }
 import ./protocol { Order, Status }
@@ -41,6 +42,8 @@ fn FakeRigs.lose_power(edit self, now_ms: Int) {
 fn FakeRigs.slow_down(edit self) { @world.job_time = 250 }
 
 fn FakeRigs.break_down(edit self, name: Str) { @world.break_down(name) }
+
+fn FakeRigs.miscount(edit self, name: Str) { @world.rigs[name].count += 1000 }
 
 fn FakeRigs.repair(edit self, name: Str) { @world.repair(name) }
 
@@ -211,10 +214,59 @@ test "the deadline stops the rigs without failing a seal, and a later one resume
 
     since = checkpoint()
     expect run_command("run trial").stdout == stopped.stdout
-    expect since.outgoing_calls("POST /pump").is_empty()
+    expect since.outgoing_calls("").size == since.outgoing_calls("POST /stop").size
 
     write_file("trial/plan.json", usual_plan())
     expect run_command("run trial").stdout.contains("Nitrile: passed")
+  })
+}
+
+test "the deadline is kept when the clock is put forward" {
+  with_plan(() => {
+    worker = start_command("run trial")
+    wait(15s)
+    move_clock(1h)
+    expect worker.wait_for_exit(2s) == 3 and are_all_stopped()
+  })
+}
+
+test "a save that's under way at the deadline is finished, and is in the last report" {
+  seconds = each(11..50)
+  with_plan(() => {
+    edit_plan("10:00:00Z", "09:00:{seconds}Z")
+    worker = start_command("run trial")
+    wait(5s)
+    set_disk_fault(:slow(1s))
+    expect worker.wait_for_exit(2m) == 3 and are_all_stopped()
+    set_disk_fault(:ok)
+    expect run_command("report trial").stdout == worker.stdout()
+  })
+}
+
+test "a rig leaves a design as soon as it has its verdict, and doesn't wait for its next poll" {
+  with_plan(() => {
+    edit_plan(`["L1", "L2", "L3"]`, `["L1", "L3"]`)
+    worker = start_command("run trial")
+    wait(35s)
+
+    // North is held up until south has a Leather seal too. It's then slow, so their polls drift
+    // apart.
+    set_peer("north", :down)
+    expect becomes_true(2m, () => Peers.world.rigs["south"].fitted == "L3")
+    set_peer("north", :slow(2s))
+    expect becomes_true(1m, () => worker.stderr().contains("Leather: failed"))
+    wait(100ms)
+    expect Peers.world.rigs["south"].fitted == "N3" and Peers.world.seals["L3"].strokes < 300
+  })
+}
+
+test "the rigs are read as often as the plan says" {
+  with_plan(() => {
+    edit_plan(`"rigs"`, `"poll_seconds": 4, "rigs"`)
+    since = checkpoint()
+    _ = start_command("run trial")
+    wait(18s)
+    expect since.outgoing_calls("GET /status").count(call => call.peer == "north") == 5
   })
 }
 
@@ -358,6 +410,21 @@ test "a rig's fault stops its specimen, and the rig is used again once it's repa
     expect worker.stdout().contains("Nitrile: passed")
     expect worker.stderr().count("rig south: fault: burst hose") == 1
     expect worker.stderr().contains("rig south: working again")
+  })
+}
+
+test "a rig that has miscounted gets no work, even after the worker is restarted" {
+  with_plan(() => {
+    first = start_command("run trial")
+    wait(25s)
+    Peers.miscount("south")
+    wait(10s)
+    expect first.stderr().contains("rig south: fault: its counter can't be trusted")
+    power_loss()
+
+    finished = run_command("run trial")
+    expect finished.exit_code == 0 and finished.stdout.count("south") == 1
+    expect finished.stdout.contains("N1  south  stopped by a rig fault: 100 confirmed strokes")
   })
 }
 

@@ -13,12 +13,16 @@ pub type Rig { pub readonly name: Text, api: web.Client }
 pub data BadUrl { rig: Text }
 
 pub fn Rig.new(wanted: RigPlan) -> Rig {
+  claim if succeeds { result.name == wanted.name }
+
   url = settings.parse_url(wanted.url) else fail BadUrl { rig: wanted.name }
   site = web.site(url) catch _ { fail BadUrl { rig: wanted.name } }
   Rig { name: wanted.name, api: web.Client { site, timeout: call_timeout } }
 }
 
 pub fn Rig.status(self) -> Status {
+  claim if succeeds { result.rig == @name }
+
   status = @api.get_json<Status>("/status")
 
   // Addresses can be swapped, as when a router restarts after a power cut.

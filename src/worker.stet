@@ -171,6 +171,10 @@ fn Worker.advance(self, status: Status) -> (Order, Text?) {
 }
 
 fn stepped(before: Trial, status: Status, strokes_ahead: Strokes) -> (Trial, Order) {
+  claim before Trial.step(from, taken, ahead) {
+    identical(from, before) and taken == status and ahead == strokes_ahead
+  }
+
   var after = copy before
   order = after.step(status, strokes_ahead)
   (after, order)
