@@ -14,6 +14,7 @@ SPEC.md is a brief, so these were decided here. The owner may want them otherwis
 4. Each failure really happened within the range of strokes that the report gives.
 5. No rig is given more work on a design that has its verdict, and no healthy rig is idle while a specimen is waiting.
 6. A power cut, of a rig or of the worker, loses no result and counts no stroke twice.
+7. A rig holds at most one specimen of the designs that are undecided.
 
 ## Other rules
 - A rig that doesn't answer is taken to have lost power. Its specimen waits for it until the deadline, or until the rig is retired, which counts as a rig fault.
@@ -21,6 +22,8 @@ SPEC.md is a brief, so these were decided here. The owner may want them otherwis
 - A counter that runs backward or passes its order within one session is a rig fault. That rig gets no more work until it begins a new session.
 - A specimen that hadn't been seen fitted when its rig had a fault goes back to wait for any rig.
 - A rig that reports the wrong specimen, or none, is asked for the right one again. Nothing is counted meanwhile.
+- A leak check counts only if it's due, was made at the rig's present count, and the pump is still at rest.
+- A verdict can't recall an order that's already on its way, so a rig may make a few more strokes, or a person may fit a specimen that's no longer needed. Nothing more is counted for that design.
 - A rig that answers under another name is treated as silent.
 - Strokes that a reset lost are pumped again. So such a specimen gets one extra check, at the last count that can't be past the target.
 - A seal that leaks perhaps past the target is no survivor, but doesn't help to call its design failed.

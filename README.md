@@ -48,14 +48,36 @@ A failure's range runs from the confirmed strokes at the last check that it pass
 The first four are fixed once the trial has begun. To change the others, edit the plan and restart the worker. [RIGS.md](RIGS.md) says what a rig's controller has to do, and all that follows assumes that it does so.
 
 ## What's proved
-- A specimen is marked as failed only by a leak over the limit, measured at its present count, on a rig that reports no fault. Neither a reported fault nor retiring a rig adds to any design's failures.
-- A specimen survives only by passing a check with at least the target in confirmed strokes. Strokes are confirmed only if they were ordered, and read in the same counter session, so a reset confirms none.
-- At each reading, a specimen's real strokes stay between its confirmed count and its upper bound, wherever a reset caught the pump.
-- A design passes exactly when it has enough survivors. Before the deadline, it's dropped exactly when its survivors and remaining specimens are too few. It's called failed only if its leaks alone would leave too few, whatever the faults or the deadline.
-- No reading from a rig changes a design that has passed or been dropped.
-- A healthy rig is told to stand idle only if no undecided design has a specimen waiting. The design that's chosen for it is one of those that it has had least often.
+**Each reading of a rig.** These hold for `Trial.step`, which the worker calls, from any state of the trial. The rules are spelled out in [evidence.stet](src/evidence.stet) and [allocation.stet](src/allocation.stet).
+- A specimen is marked as failed only by a leak over the limit, measured at its present count with the pump at rest, on a rig that reports no fault. Neither a reported fault nor retiring a rig adds to any design's failures.
+- A specimen survives only by passing such a check with at least the target in confirmed strokes. The result of a check that's due is never ignored.
+- Strokes are confirmed exactly when they were ordered, and then read in the same counter session from a rig that holds the specimen and has no fault. A reset confirms none.
+- A specimen is put down to a rig fault only if its rig reports one, miscounts it or is retired.
+- A reading changes only that rig's specimen and the one that it's given next, and never a design that has passed or been dropped. A rig holds at most one specimen of the undecided designs.
+- An order to fit, pump or check is for that specimen. A pump order is recorded, and goes no further than `strokes_ahead`, the next check or the target.
+- Only a healthy rig is given a specimen, and it's told to stand idle only if no undecided design has one waiting. It gets a design that it has had least often.
+
+**The real seals.** [truth.stet](src/truth.stet) supposes that a seal leaks once it's past its life, that a healthy rig's gauge and counter are right, and that no rig pumps past its highest order.
+- A new specimen's record is true, and each reading keeps it so, wherever a reset caught the pump. That means that at the latest count taken, its real strokes are between its confirmed count and its upper bound, that a failure's life ended within its range, and that a survivor really lasted to the target.
+- If the records are true, a design with enough good seals is never called failed, and one with too few never passes.
+
+**Verdicts.**
+- A design passes exactly when it has enough survivors. Before the deadline, it's dropped exactly when its survivors and remaining specimens are too few.
+- It's called failed exactly when the leaks that can't have been past the target leave too few, whatever the faults or the deadline.
+
+**The worker.**
+- An order to fit, pump or check is sent only to the rig whose status led to it, for that session, and only once all that the reading changed has been saved. The step uses the plan's `strokes_ahead`.
+- A saved trial is accepted for a plan exactly when it has the plan's target, check interval, leak limit, designs and specimens, and its busy rigs are all in the plan.
+- The worker is handed exactly the rigs that aren't retired. The retired ones give up their specimens before any rig is driven.
+
+The proofs cover one reading or one call at a time, and the calls that return. They stop where a trial is handed to `Store.save`, an order to `Rig.send`, and a verdict or a range to the report.
 
 ## What's only tested
-That trials reach an end, that a due check is acted on, that the printed ranges hold each seal's real failure, and that a rig leaves a decided design at once. So is all that touches the outside: the plan, the calls to rigs, saving before each order, the deadline, signals and the report's wording. The tests compare results with fake rigs that know each seal's real life, under power cuts, kills, disk failures, and lost or late calls. It hasn't been run on real rigs.
+- That a save survives a power cut and reads back the same, and that the rigs' tasks, and two workers, don't overwrite each other's changes.
+- Reading the plan, the HTTP calls to rigs, and the wording and numbers in the report and the log.
+- All that concerns time: that trials reach an end, the poll interval, that a rig leaves a decided design at once, and stopping at the deadline, at a signal or when a save fails.
 
-At run time, it checks the plan, the saved trial's layout, and that each counter neither runs backward nor passes its order.
+The tests compare results with fake rigs that know each seal's real life, under power cuts, kills, disk failures, and lost or late calls. Some of those rigs take several polls to fit a specimen or finish a check, and power cuts and verdicts come in between. It hasn't been run on real rigs.
+
+## What's checked at run time
+It checks the plan, and that each counter neither runs backward nor passes its order. It refuses a saved trial that has the wrong layout, counts that contradict each other, a rig with two specimens, or a survivor that wasn't sound at the target.
