@@ -67,7 +67,7 @@ The first four are fixed once the trial has begun. To change the others, edit th
 
 **The worker.**
 - An order to fit, pump or check is sent only to the rig whose status led to it, for that session, and only once all that the reading changed has been saved. The step uses the plan's `strokes_ahead`.
-- A saved trial is accepted for a plan exactly when it has the plan's target, check interval, leak limit, designs and specimens, and its busy rigs are all in the plan.
+- A trial is loaded only if it has the plan's target, check interval, leak limit, designs and specimens. Comparing it with the plan fails only if one of those differs, or a rig that holds a specimen has left the plan.
 - The worker is handed exactly the rigs that aren't retired. The retired ones give up their specimens before any rig is driven.
 
 The proofs cover one reading or one call at a time, and the calls that return. They stop where a trial is handed to `Store.save`, an order to `Rig.send`, and a verdict or a range to the report.
