@@ -283,6 +283,17 @@ test "a signal stops the rigs, and the next run loses no strokes" {
   })
 }
 
+test "a signal isn't reported as the deadline" {
+  with_plan(() => {
+    worker = start_command("run trial")
+    wait(25s)
+    worker.signal(:int)
+    expect worker.wait_for_exit(1s) == 130
+    expect worker.stdout().count("undecided") == 2 and not worker.stdout().contains("deadline")
+    expect run_command("report trial").stdout == worker.stdout()
+  })
+}
+
 test "when a save fails, the rigs are stopped and get no order that wasn't saved" {
   with_plan(() => {
     first = start_command("run trial")
