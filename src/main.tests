@@ -294,6 +294,22 @@ test "a signal isn't reported as the deadline" {
   })
 }
 
+test "however a run ends, it prints what `report` then prints" {
+  deadline = each("08:00:00Z", "09:00:30Z", "10:00:00Z")
+  delay = each(5s, 25s, 32s, 75s, 10m)
+  with_plan(() => {
+    edit_plan("10:00:00Z", deadline)
+
+    // This makes stopping slow, so that a signal can come between the deadline and the exit.
+    set_peer("south", :slow(4s))
+    worker = start_command("run trial")
+    wait(delay)
+    if worker.exit_code() is none { worker.signal(each(:int, :term, :hup)) }
+    _ = worker.wait_for_exit(10s)
+    expect run_command("report trial") == CommandResult { stdout: worker.stdout() }
+  })
+}
+
 test "when a save fails, the rigs are stopped and get no order that wasn't saved" {
   with_plan(() => {
     first = start_command("run trial")
