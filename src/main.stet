@@ -12,6 +12,7 @@ import ./plan { Plan }
 import ./report
 import ./rig { Rig }
 import ./store { Store }
+import ./trial { Trial }
 import ./worker { Worker }
 
 // Runs hand pump seals to failure, or to a target number of strokes.
@@ -41,18 +42,21 @@ fn read_plan() -> Plan {
   settings.load(() => settings.read_json<Plan>("{cli.given<Options>().folder()}/plan.json"))
 }
 
+fn print_report(results: Trial, wanted: Plan) {
+  io.write_stdout(report.text(results, wanted.is_past_deadline(Clock.now())))
+}
+
 fn run_trial(runner: Worker) -> u8 {
   (results, received) = sockets.until_signal([:int, :term, :hup], rig.call_timeout * 3, () => {
     // The worker logs a rig's trouble once, where the client would log it at every poll.
     with Http = client.new_pool(quiet: true) { runner.run() }
   })
 
+  // This returns, and the signal takes the place of the exit code when main ends.
   if received is some(signal) { Signals.exit_with_signal(signal) }
 
-  // With no signal, only the deadline leaves a design undecided.
-  is_past_deadline = results.undecided_count() > 0
-  io.write_stdout(report.text(results, is_past_deadline))
-  if is_past_deadline { out_of_time } else { 0 }
+  print_report(results, runner.wanted)
+  if results.undecided_count() > 0 { out_of_time } else { 0 }
 }
 
 fn carry_out(options: Options, wanted: Plan) -> u8 {
@@ -70,7 +74,7 @@ fn carry_out(options: Options, wanted: Plan) -> u8 {
   match options.command {
     :run(_) => run_trial(Worker { wanted, rigs, disk })
     :report(_) => {
-      io.write_stdout(report.text(disk.load(wanted), wanted.is_past_deadline(Clock.now())))
+      print_report(disk.load(wanted), wanted)
       0
     }
   }

@@ -7,7 +7,6 @@ import server/scenarios {
 }
 import ./lab { Lab }
 import ./protocol { Order, Status }
-import ./trial { Trial }
 
 // The rigs north and south, which each make ten strokes a second.
 shared type FakeRigs {
