@@ -320,6 +320,17 @@ test "when a save fails, the rigs are stopped and get no order that wasn't saved
   })
 }
 
+test "a worker that can't save as it starts stops the rigs that the last one left pumping" {
+  with_plan(() => {
+    _ = start_command("run trial")
+    wait(15s)
+    power_loss()
+    expect not are_all_stopped()
+    set_disk_fault(:full)
+    expect run_command("run trial").exit_code == 1 and are_all_stopped()
+  })
+}
+
 test "a silent rig holds up no other, and retiring it lets the trial end" {
   with_plan(() => {
     first = start_command("run trial")
