@@ -40,6 +40,12 @@ pub fn Worker.run(self) -> Trial {
   claim before Store.load(_, _) { Store.lock returned _ }
   claim before Worker.drive_until_deadline(_) { Worker.resume returned _ }
 
+  // The worker that has the lock always stops the rigs, and one that was refused leaves them alone.
+  claim after Store.lock(_) returned _ { Worker.stop_rigs called }
+  claim after Worker.drive_until_deadline(_) returned _ { Worker.stop_rigs called }
+  claim after Worker.drive_until_deadline(_) failed _ { Worker.stop_rigs called }
+  claim before Worker.stop_rigs(_) { Store.lock returned _ }
+
   _lock = @disk.lock()
   results = @resume()
   with Saved = Latest { results }, Turns = semaphore.Semaphore.new(1) {
