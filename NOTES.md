@@ -30,4 +30,4 @@ SPEC.md is a brief, so these were decided here. The owner may want them otherwis
 - A specimen that has reached the target but has had no last check by the deadline isn't a survivor.
 - The deadline changes nothing that's saved, so a later deadline resumes the designs that it stopped.
 - When a rig has had two designs equally often, it takes the one with fewer specimens started, and then the earlier in the plan. A design's specimens go in the plan's order.
-- If the trial can't be saved, the worker stops the rigs and exits. Only one worker can run a trial at a time.
+- If the trial can't be loaded or saved, the worker stops the rigs and exits. Only one worker can run a trial at a time, and one that's refused leaves the rigs alone.

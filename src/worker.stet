@@ -47,14 +47,19 @@ pub fn Worker.run(self) -> Trial {
   claim before Worker.stop_rigs(_) { Store.lock returned _ }
 
   _lock = @disk.lock()
+  results = @resume_and_drive() catch e {
+    @stop_rigs()
+    fail e
+  }
+
+  @stop_rigs()
+  results
+}
+
+fn Worker.resume_and_drive(self) -> Trial {
   results = @resume()
   with Saved = Latest { results }, Turns = semaphore.Semaphore.new(1) {
-    @drive_until_deadline() catch e {
-      @stop_rigs()
-      fail e
-    }
-
-    @stop_rigs()
+    @drive_until_deadline()
     Saved.get()
   }
 }
