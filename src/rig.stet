@@ -1,4 +1,4 @@
-// Calls a rig's controller. No call is retried here, since the next poll sends what's then needed.
+// Calls a rig's controller. A failed call is left to the next poll, which sends what's then needed.
 import error
 import json
 import settings
@@ -37,11 +37,15 @@ pub fn Rig.status(self) -> Status {
 pub fn Rig.send(self, session: Str, order: Order) {
   body = json.object().put("session", session)
   match order {
-    :fit(label) => _ = @api.post("/fit", :json(body.put("specimen", label).finish()))
-    :pump(stop_at) => _ = @api.post("/pump", :json(body.put("stop_at", stop_at).finish()))
-    :check => _ = @api.post("/check", :json(body.finish()))
+    :fit(label) => @post("/fit", :json(body.put("specimen", label).finish()))
+    :pump(stop_at) => @post("/pump", :json(body.put("stop_at", stop_at).finish()))
+    :check => @post("/check", :json(body.finish()))
     :stop => @stop()
   }
 }
 
-pub fn Rig.stop(self) { _ = @api.post("/stop", :empty) }
+pub fn Rig.stop(self) { @post("/stop", :empty) }
+
+// Every order is safe to repeat, so the client may send it again if the rig had hung up after its
+// last answer. Otherwise a rig that always does so would never get one.
+fn Rig.post(self, path: Url, body: web.Body) { _ = @api.post(path, body, effect: :repeatable) }
