@@ -89,3 +89,21 @@ test "a leak that may have come after the target doesn't fail the design" {
 
     """
 }
+
+test "a power cut straight after a check doesn't hide a leak that came before the target" {
+  var story = Story.new([("L1", 1200)], 1)
+  story.play(5)
+  for _ in 0..2 {
+    story.rigs.cut_power("north")
+    story.play(1)
+  }
+
+  story.play(9)
+  expect text(story.results, false) == """
+    Target: 2,000 strokes
+
+    Leather: failed (0 of 1 survived, 1 needed)
+      L1  north  failed between 1,000 and 2,000 strokes
+
+    """
+}
