@@ -164,6 +164,34 @@ test "a verdict during a fitting or a check frees the rig, and leaves its specim
   expect trial.designs[0] == dropped and rigs.seals["A2"].strokes == strokes
 }
 
+// The most strokes that it can have had once its orders are carried out.
+fn allowed_for(seal: Specimen) -> Int { seal.wear.at_most() + seal.wear.ordered - seal.wear.seen }
+
+test "wherever the power is cut, a seal that already leaks is never sent past the target" {
+  interval = each(3, 4, 10)
+  first_cut = each(1..14)
+  rules = Rules { ..one_check, check_every_strokes: Strokes(interval) }
+  for life in 0..10 {
+    for second_cut in first_cut..14 {
+      var trial = Trial.new(rules, trial_of(["A"], 3).designs)
+      var rigs = Lab.new(["north"], [("A1", life)])
+      for time in 0..40 {
+        before = allowed_for(trial.designs[0].specimens[0])
+        status = rigs.status("north")
+        _ = rigs.obey("north", status.session, trial.step(status, 3))
+        if before <= 10 < allowed_for(trial.designs[0].specimens[0]) {
+          expect rigs.seals["A1"].strokes <= life
+        }
+
+        rigs.pump(1)
+        if time == first_cut or time == second_cut { rigs.cut_power("north") }
+      }
+
+      expect trial.designs[0].specimens[0].state == :leaked
+    }
+  }
+}
+
 test "whatever happens to the rigs, the results are true to the seals" (
   lives: [Life; 6],
   job_time: JobTime,
