@@ -31,7 +31,7 @@ pub spec fn is_assigned(rig: Str, was: Specimen, now: Specimen) -> Bool {
     and now.state is :on_rig
     and now.rig == rig
     and now.wear == was.wear
-    and now.sound_at == was.sound_at
+    and evidence.has_same_checks(was, now)
 }
 
 // What a rig is told while it holds this specimen, once its status has been taken in.

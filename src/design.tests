@@ -13,6 +13,7 @@ fn specimen_that(fate: Fate) -> Specimen {
   if fate is :leaks_perhaps_late {
     seal.observe(Status { ..status, session: "earlier" }, one_check)
     _ = seal.order_strokes(one_check, 10)
+    status.check = Check { strokes: 0, leak_ml_per_minute: 0 }  // It passes its extra check.
   }
 
   seal.observe(status, one_check)

@@ -26,11 +26,21 @@ spec fn shows_leak(status: Status, rules: Rules) -> Bool {
   status.check is some(check) and check.leak_ml_per_minute > rules.max_leak_ml_per_minute
 }
 
+// No check has been passed in between.
+pub spec fn has_same_checks(was: Specimen, now: Specimen) -> Bool {
+  now.sound_at == was.sound_at and now.sound_at_most == was.sound_at_most
+}
+
+spec fn has_just_passed(seal: Specimen) -> Bool {
+  seal.sound_at == seal.wear.confirmed
+    and seal.sound_at_most == seal.wear.confirmed + seal.wear.unconfirmed
+}
+
 // Nothing is counted from a rig that has a fault, that holds another specimen or that miscounts.
 // Otherwise every stroke that's read within a session is confirmed, and a reset confirms none.
 pub spec fn counts_exactly(was: Specimen, now: Specimen, status: Status) -> Bool {
   if not is_about(status, was) or shows_miscount(status, was) {
-    return now.wear == was.wear and now.sound_at == was.sound_at
+    return now.wear == was.wear and has_same_checks(was, now)
   }
 
   if now.wear.session != status.session or now.wear.seen != status.strokes { return false }
@@ -70,7 +80,7 @@ pub spec fn fails_only_by_a_leak(
   is_about(status, was)
     and shows_check(status)
     and shows_leak(status, rules)
-    and now.sound_at == was.sound_at
+    and has_same_checks(was, now)
 }
 
 // Only a passed check shows that it's sound, and it survives only if that was at the target.
@@ -80,25 +90,25 @@ pub spec fn survives_only_by_a_check(
   status: Status,
   rules: Rules,
 ) -> Bool {
-  if now.sound_at == was.sound_at and now.state is not :survived { return true }
+  if has_same_checks(was, now) and now.state is not :survived { return true }
   is_about(status, was)
     and shows_check(status)
     and not shows_leak(status, rules)
-    and now.sound_at == now.wear.confirmed
+    and has_just_passed(now)
     and (now.state is :survived) == (now.sound_at >= rules.target_strokes)
 }
 
 // A check is due at the target, and at each multiple of the interval. With strokes in doubt, one is
-// also due at the last count that can't be past the target.
-spec fn next_check(sound_at: Int, unconfirmed: Int, rules: Rules) -> Int {
+// also due at the last count that can't be past the target, until one has been passed there.
+spec fn next_check(seal: Specimen, unconfirmed: Int, rules: Rules) -> Int {
   interval = Int(rules.check_every_strokes)
-  usual = min((sound_at / interval + 1) * interval, rules.target_strokes)
+  usual = min((seal.sound_at / interval + 1) * interval, rules.target_strokes)
   last_sure = rules.target_strokes - unconfirmed
-  if sound_at < last_sure < usual { last_sure } else { usual }
+  if seal.sound_at_most < rules.target_strokes and last_sure < usual { last_sure } else { usual }
 }
 
 pub spec fn is_check_due(seal: Specimen, rules: Rules) -> Bool {
-  seal.wear.confirmed >= next_check(seal.sound_at, seal.wear.unconfirmed, rules)
+  seal.wear.confirmed >= next_check(seal, seal.wear.unconfirmed, rules)
 }
 
 // The result of a check that's due is never ignored.
@@ -108,13 +118,12 @@ pub spec fn acts_on_a_due_check(
   status: Status,
   rules: Rules,
 ) -> Bool {
-  is_due = now.wear.confirmed >= next_check(was.sound_at, now.wear.unconfirmed, rules)
+  is_due = now.wear.confirmed >= next_check(was, now.wear.unconfirmed, rules)
   if not is_about(status, was) or shows_miscount(status, was) { return true }
   if not is_due or not shows_check(status) { return true }
 
   if shows_leak(status, rules) { return now.state is :leaked }
-  now.sound_at == now.wear.confirmed
-    and (now.state is :survived) == (now.sound_at >= rules.target_strokes)
+  has_just_passed(now) and (now.state is :survived) == (now.sound_at >= rules.target_strokes)
 }
 
 // All the rules above.
@@ -141,7 +150,7 @@ pub spec fn may_pump_to(
   rules: Rules,
   strokes_ahead: Strokes,
 ) -> Bool {
-  until_check = next_check(seal.sound_at, seal.wear.unconfirmed, rules) - seal.wear.confirmed
+  until_check = next_check(seal, seal.wear.unconfirmed, rules) - seal.wear.confirmed
   strokes = stop_at - seal.wear.seen
   stop_at <= seal.wear.ordered
     and strokes == min(until_check, strokes_ahead)

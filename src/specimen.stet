@@ -23,6 +23,7 @@ pub type Specimen {
   pub readonly rig: Text? = none,
   pub readonly wear: Wear,
   pub readonly sound_at: Int = 0,  // its confirmed strokes at the last leak check that it passed
+  pub readonly sound_at_most: Int = 0,  // the most that it can have had at that check
 }
   claim 0 <= @sound_at <= @wear.confirmed
   claim (@state is :waiting) == (@rig is none)
@@ -57,12 +58,16 @@ pub fn Specimen.strokes_until_check(self, rules: Rules) -> u32 {
   claim result == 0 or @wear.confirmed + result <= rules.target_strokes
   claim result == 0 or @wear.confirmed + result <= @sound_at + rules.check_every_strokes
 
-  // It's never held for another check at a count where it has passed one.
-  claim if @wear.confirmed == @sound_at and @sound_at < rules.target_strokes { result > 0 }
+  // It's never held for another check unless it may have been pumped since it passed one.
+  claim if @wear.confirmed == @sound_at
+      and @sound_at < rules.target_strokes
+      and @wear.confirmed + @wear.unconfirmed == @sound_at_most {
+    result > 0
+  }
 
   // It's never sent from a count that's surely within the target to one that may be past it,
   // unless it has passed a check there.
-  claim if result > 0 and @sound_at + @wear.unconfirmed < rules.target_strokes {
+  claim if result > 0 and @sound_at_most < rules.target_strokes {
     @wear.confirmed + @wear.unconfirmed + result <= rules.target_strokes
   }
 
@@ -72,7 +77,7 @@ pub fn Specimen.strokes_until_check(self, rules: Rules) -> u32 {
   // With strokes in doubt, an extra check comes at the last count that can't be past the target.
   // Without it, no leak in the final interval could be held against the design.
   last_sure_count = rules.target_strokes - @wear.unconfirmed
-  if last_sure_count > @sound_at { check_at = min(check_at, last_sure_count) }
+  if @sound_at_most < rules.target_strokes { check_at = min(check_at, last_sure_count) }
 
   if @wear.confirmed >= check_at { 0 } else { u32(check_at - @wear.confirmed) }
 }
@@ -88,7 +93,7 @@ pub fn Specimen.assign(edit self, rig: Str) {
 // A specimen that was never seen fitted hasn't been pumped, so it can still go to another rig.
 pub fn Specimen.stop_for_rig_fault(edit self) {
   require @state is :on_rig
-  claim @label == old @label and @wear == old @wear and @sound_at == old @sound_at
+  claim @label == old @label and @wear == old @wear and evidence.has_same_checks(old self, self)
   claim if @wear.session is none {
     @state is :waiting
   } else {
@@ -122,6 +127,7 @@ pub fn Specimen.observe(edit self, status: Status, rules: Rules) {
     @state = :leaked
   } else {
     @sound_at = @wear.confirmed
+    @sound_at_most = @wear.at_most()
     if @sound_at >= rules.target_strokes { @state = :survived }
   }
 }

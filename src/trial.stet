@@ -151,7 +151,7 @@ pub fn Trial.retire(edit self, rig: Str) {
       if holds(rig, tried, was) {
         now.state == (if was.wear.session is none { :waiting } else { :rig_fault })
           and now.wear == was.wear
-          and now.sound_at == was.sound_at
+          and evidence.has_same_checks(was, now)
       } else {
         now == was
       }
