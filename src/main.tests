@@ -450,6 +450,21 @@ test "a rig's fault stops its specimen, and the rig is used again once it's repa
   })
 }
 
+test "a fault that's cleared while the worker is off still stops its specimen" {
+  with_plan(() => {
+    _ = start_command("run trial")
+    wait(25s)
+    power_loss()
+    Peers.break_down("north")
+    Peers.repair("north")
+
+    finished = run_command("run trial")
+    expect finished.stdout.contains("L1  north  stopped by a rig fault: 100 confirmed strokes")
+    expect finished.stdout.contains("Leather: inconclusive")
+    expect finished.exit_code == 0 and finished.stdout.count("rig fault") == 1
+  })
+}
+
 test "a rig that has miscounted gets no work, even after the worker is restarted" {
   with_plan(() => {
     first = start_command("run trial")
