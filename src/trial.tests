@@ -106,6 +106,7 @@ type Event =
   | power_cut(RigName)
   | breakdown(RigName)
   | repair(RigName)
+  | unseen_breakdown(RigName)  // it's repaired before the rig is next read
 
 fn serve_both(edit trial: Trial, edit rigs: Lab) {
   for rig in RigName.all {
@@ -192,6 +193,13 @@ test "wherever the power is cut, a seal that already leaks is never sent past th
   }
 }
 
+// Returns the label of the rig's specimen, once it has been seen fitted.
+fn Trial.running_on(self, rig: Str) -> Text? {
+  place = try @place_on(rig)
+  seal = @designs[place.design].specimens[place.specimen]
+  if seal.wear.session is none { none } else { seal.label }
+}
+
 test "whatever happens to the rigs, the results are true to the seals" (
   lives: [Life; 6],
   job_time: JobTime,
@@ -203,6 +211,7 @@ test "whatever happens to the rigs, the results are true to the seals" (
   var rigs = Lab.new(["north", "south"], List.filled_by(6, i => (labels[i], Int(lives[i]))))
   rigs.job_time = job_time
   var held = List<(Status, Order)>()
+  var in_a_breakdown = Set<Text>()
 
   // Generated lists are short, so the events are repeated to reach the later part of the trial.
   for event in events + events + events {
@@ -217,13 +226,23 @@ test "whatever happens to the rigs, the results are true to the seals" (
         _ = rigs.obey(status.rig, status.session, order)
       }
       :power_cut(rig) => rigs.cut_power(rig.name)
-      :breakdown(rig) => rigs.break_down(rig.name)
+      :breakdown(rig) | :unseen_breakdown(rig) => {
+        if trial.running_on(rig.name) is some(label) { in_a_breakdown.add(label) }
+        rigs.break_down(rig.name)
+        if event is :unseen_breakdown(_) { rigs.repair(rig.name) }
+      }
       :repair(rig) => rigs.repair(rig.name)
     }
 
     serve_both(edit trial, edit rigs)
     rigs.pump(1)
     rigs.expect_truth_of(trial)
+    for tried in trial.designs {
+      for seal in tried.specimens {
+        if seal.state is :on_rig and not tried.is_undecided() { continue }  // A verdict came first.
+        expect (seal.state is :rig_fault) == in_a_breakdown.has(seal.label)
+      }
+    }
   }
 
   for rig in RigName.all { rigs.repair(rig.name) }
