@@ -4,6 +4,7 @@
 SPEC.md is a brief, so these were decided here. The owner may want them otherwise.
 
 - **How does the worker talk to a rig?** No hardware is named. Each rig is taken to have a small controller that speaks HTTP, counts strokes, stops at a count that it's given, and measures leaks. RIGS.md has the details.
+- **Should a rig that doesn't count its faults be refused?** It's accepted, so that a controller without `fault_count` still works. But on such a rig, a fault that's cleared before the worker reads it looks like a power cut, so rule 1 below can be broken.
 - **May a specimen carry on after a rig fault?** No, since the fault may have damaged it. It's neither a survivor nor a failure, so a design can be dropped without having failed. Its verdict is then "inconclusive".
 - **What does "evenly" mean when specimens last different times?** A free rig takes the design that it has had least often. No rig is left idle for the sake of an even spread.
 
@@ -20,6 +21,7 @@ SPEC.md is a brief, so these were decided here. The owner may want them otherwis
 - A rig that doesn't answer is taken to have lost power. Its specimen waits for it until the deadline, or until the rig is retired, which counts as a rig fault.
 - A rig that holds a specimen of an undecided design can't be taken out of the plan or renamed. A retired rig is never called.
 - A counter that runs backward or passes its order within one session is a rig fault. That rig gets no more work until it begins a new session.
+- Any change in a rig's `fault_count` since its specimen was seen fitted is a rig fault, even if the rig is now healthy.
 - A specimen that hadn't been seen fitted when its rig had a fault goes back to wait for any rig.
 - A rig that reports the wrong specimen, or none, is asked for the right one again. Nothing is counted meanwhile.
 - A leak check counts only if it's due, was made at the rig's present count, and the pump is still at rest.

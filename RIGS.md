@@ -4,7 +4,7 @@ Each rig answers these HTTP calls below its `url`, with JSON bodies. There's no 
 ## GET /status
 
     {"rig": "north", "session": "7f3a", "strokes": 1000, "is_pumping": false, "specimen": "L1",
-     "check": {"strokes": 1000, "leak_ml_per_minute": 2}, "fault": null}
+     "check": {"strokes": 1000, "leak_ml_per_minute": 2}, "fault": null, "fault_count": 0}
 
 | Field | Meaning |
 |-|-|
@@ -14,6 +14,7 @@ Each rig answers these HTTP calls below its `url`, with JSON bodies. There's no 
 | `specimen` | The label of the specimen that's fitted, or null |
 | `check` | This session's latest finished leak check and the count at which it was made, or null. The leak is a whole number |
 | `fault` | What's wrong with the rig itself, or null. A fault stops the pump, and is reported until a person clears it, which begins a new session. A power cut isn't a fault |
+| `fault_count` | How many faults the rig has ever had, kept through power cuts. It shows a fault that was cleared while the worker wasn't reading the rig. If it's left out, it's taken as 0, and such a fault looks like a power cut |
 
 ## Orders
 The rig answers at once with any 2xx status, and then does the work. It refuses an order for another session with 409. The worker repeats its order at every poll, so a repeat mustn't restart work that's under way.

@@ -76,6 +76,7 @@ class Rig:
         return {
             "rig": self.name, "session": self.session, "specimen": self.specimen,
             "strokes": self.strokes, "is_pumping": self.strokes < self.stop_at, "check": self.check,
+            "fault": None, "fault_count": 0,
         }
 
     def obey(self, verb, order):

@@ -5,9 +5,14 @@
 import ./protocol { Status }
 import ./specimen { Rules, Specimen, Strokes }
 
-// The rig holds this specimen, and reports no fault.
+// The rig reports a fault, or has had one since this specimen was seen fitted.
+spec fn shows_fault(status: Status, seal: Specimen) -> Bool {
+  status.fault is not none or (seal.fault_count else status.fault_count) != status.fault_count
+}
+
+// The rig holds this specimen, and shows no fault.
 pub spec fn is_about(status: Status, seal: Specimen) -> Bool {
-  status.fault is none and status.specimen == seal.label
+  not shows_fault(status, seal) and status.specimen == seal.label
 }
 
 // The specimen's counter has run backward or passed its order, within one session.
@@ -58,7 +63,7 @@ pub spec fn counts_exactly(was: Specimen, now: Specimen, status: Status) -> Bool
 // A rig's fault stops the specimen, and nothing else is blamed on the rig. Only one that was never
 // seen fitted goes back to wait.
 pub spec fn stops_only_for_a_fault(was: Specimen, now: Specimen, status: Status) -> Bool {
-  if status.fault is none and not shows_miscount(status, was) {
+  if not shows_fault(status, was) and not shows_miscount(status, was) {
     return now.state is not :waiting | :rig_fault and now.rig == was.rig
   }
 
@@ -66,6 +71,15 @@ pub spec fn stops_only_for_a_fault(was: Specimen, now: Specimen, status: Status)
     now.state is :waiting
   } else {
     now.state is :rig_fault and now.rig == was.rig
+  }
+}
+
+// The rig's count of faults is noted before any stroke is counted, and is never forgotten.
+pub spec fn notes_faults(was: Specimen, now: Specimen, status: Status) -> Bool {
+  if is_about(status, was) and not shows_miscount(status, was) {
+    now.fault_count == status.fault_count
+  } else {
+    now.fault_count == was.fault_count
   }
 }
 
@@ -130,6 +144,7 @@ pub spec fn acts_on_a_due_check(
 pub spec fn follows_from(was: Specimen, now: Specimen, status: Status, rules: Rules) -> Bool {
   counts_exactly(was, now, status)
     and stops_only_for_a_fault(was, now, status)
+    and notes_faults(was, now, status)
     and fails_only_by_a_leak(was, now, status, rules)
     and survives_only_by_a_check(was, now, status, rules)
     and acts_on_a_due_check(was, now, status, rules)

@@ -15,6 +15,7 @@ pub data Rig {
   fitted: Text? = none,
   check: Check? = none,
   fault: Text? = none,
+  fault_count: u32 = 0,
   job: Job? = none,
   job_time_left: Int = 0,
 }
@@ -40,6 +41,7 @@ pub fn Lab.status(self, name: Str) -> Status {
     // A faulty rig seems to leak badly, whatever the state of its seal.
     check: if rig.fault is none { rig.check } else { leak_of(rig, 999) },
     fault: rig.fault,
+    fault_count: rig.fault_count,
   }
 }
 
@@ -91,7 +93,11 @@ fn Lab.work_on_job(edit self, name: Str, time: Int) {
 
   rig.job = none
   match job {
-    :fit(label) => rig = Rig { session: rig.session + 1, fitted: label }
+    :fit(label) => rig = Rig {
+      session: rig.session + 1,
+      fitted: label,
+      fault_count: rig.fault_count,
+    }
     :check => {
       seal = @seals[rig.fitted else panic("an empty rig was told to check")]
       rig.check = leak_of(rig, if seal.strokes > seal.life { 50 } else { 1 })
@@ -114,11 +120,17 @@ pub fn Lab.pump(edit self, most: Int) {
 // A job that was under way is forgotten.
 pub fn Lab.cut_power(edit self, name: Str) {
   edit rig = @rigs[name]
-  rig = Rig { session: rig.session + 1, fitted: rig.fitted, fault: rig.fault }
+  rig = Rig {
+    session: rig.session + 1,
+    fitted: rig.fitted,
+    fault: rig.fault,
+    fault_count: rig.fault_count,
+  }
 }
 
 pub fn Lab.break_down(edit self, name: Str) {
   @rigs[name].fault = "burst hose"
+  @rigs[name].fault_count += 1
   @rigs[name].stop_at = 0
   @rigs[name].job = none
 }

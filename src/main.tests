@@ -200,6 +200,18 @@ test "a saved trial that breaks the rules is refused" {
   })
 }
 
+const first_version: [u8] = embed "first_version.json"
+
+test "a trial that the first version saved is resumed" {
+  with_plan(() => {
+    write_file("trial/saved/trial.json", first_version)
+    finished = run_command("run trial")
+    expect finished.exit_code == 0 and not finished.stdout.contains("rig fault")
+    expect finished.stderr.contains("N1: the counter was reset, so up to 100 strokes")
+    expect finished.stdout.contains("N1  south  survived 300 strokes")
+  })
+}
+
 fn are_all_stopped() -> Bool { Peers.world.rigs.all((_, each) => each.stop_at == 0) }
 
 test "the deadline stops the rigs without failing a seal, and a later one resumes the trial" {

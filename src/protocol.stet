@@ -13,6 +13,7 @@ pub data Status is Json {
   specimen: Text? = none,  // the label of the specimen that's fitted
   check: Check? = none,
   fault: Text? = none,
+  fault_count: u32 = 0,  // how many faults it has ever had
 }
 
 pub fn Status.reading(self) -> Reading { Reading { session: @session, strokes: @strokes } }

@@ -24,9 +24,11 @@ pub type Specimen {
   pub readonly wear: Wear,
   pub readonly sound_at: Int = 0,  // its confirmed strokes at the last leak check that it passed
   pub readonly sound_at_most: Int = 0,  // the most that it can have had at that check
+  pub readonly fault_count: u32? = none,  // its rig's count of faults when it was seen fitted
 }
   claim 0 <= @sound_at <= @wear.confirmed
   claim (@state is :waiting) == (@rig is none)
+  claim if @wear.session is none { @fault_count is none }
 
 pub Specimen is Json
 
@@ -108,6 +110,11 @@ pub fn Specimen.stop_for_rig_fault(edit self) {
   }
 }
 
+// A fault may have been cleared while the rig wasn't being read, and then only its count shows it.
+fn Specimen.has_met_a_fault(self, status: Status) -> Bool {
+  status.fault is not none or (@fault_count is some(count) and count != status.fault_count)
+}
+
 // Takes in a status from the rig that this specimen is assigned to.
 pub fn Specimen.observe(edit self, status: Status, rules: Rules) {
   require @state is :on_rig
@@ -116,10 +123,11 @@ pub fn Specimen.observe(edit self, status: Status, rules: Rules) {
   claim evidence.remembers_orders(old self, self, none)
   claim truth.stays_true(old self, self, status, rules)
 
-  if status.fault is not none { return @stop_for_rig_fault() }
+  if @has_met_a_fault(status) { return @stop_for_rig_fault() }
   if status.specimen != @label { return }
   if @wear.is_miscount(status.reading()) { return @stop_for_rig_fault() }
 
+  @fault_count = status.fault_count
   @wear.record(status.reading())
   if @strokes_until_check(rules) > 0 { return }
   leak = status.leak() else return
