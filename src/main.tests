@@ -44,6 +44,11 @@ fn FakeRigs.break_down(edit self, name: Str) { @world.break_down(name) }
 
 fn FakeRigs.miscount(edit self, name: Str) { @world.rigs[name].count += 1000 }
 
+fn FakeRigs.take_out(edit self, name: Str) {
+  @world.cut_power(name)
+  @world.rigs[name].fitted = none
+}
+
 fn FakeRigs.repair(edit self, name: Str) { @world.repair(name) }
 
 FakeRigs is Peers {
@@ -444,6 +449,17 @@ test "rigs that are slow to fit and check give true verdicts, whenever the power
     finish_truthfully()
     expect run_command("report trial").stdout.contains("Nitrile: passed")
     expect saved_trial().designs[0].specimens.count(each => each.state is :leaked) == 2
+  })
+}
+
+test "the log asks for a specimen that has been taken out to be fitted again" {
+  with_plan(() => {
+    worker = start_command("run trial")
+    wait(15s)
+    Peers.slow_down()
+    Peers.take_out("north")
+    wait(1m)
+    expect worker.stderr().count("L1: fit it in rig north") == 2
   })
 }
 
