@@ -463,6 +463,26 @@ test "the log asks for a specimen that has been taken out to be fitted again" {
   })
 }
 
+data FitOrder is json.Json { session: Text, specimen: Text }
+
+test "wherever a run starts, its log names each fitting that it asks for, once" {
+  delay = 5s + 20s * each(0..12)
+  with_plan(() => {
+    Peers.slow_down()
+    _ = start_command("run trial")
+    wait(delay)
+    power_loss()
+
+    since = checkpoint()
+    log = run_command("run trial").stderr
+    asked = Set.of(since.outgoing_calls("POST /fit").map(call => {
+      "{json.decode<FitOrder>(call.body).specimen}: fit it in rig {call.peer}"
+    }))
+
+    expect asked.all(line => log.contains(line)) and log.count("fit it in") == asked.size
+  })
+}
+
 test "a rig's fault stops its specimen, and the rig is used again once it's repaired" {
   with_plan(() => {
     worker = start_command("run trial")
