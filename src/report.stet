@@ -63,14 +63,14 @@ pub fn text(results: Trial, is_past_deadline: Bool) -> Text {
 }
 
 // Returns a line for the log about each thing that one step has changed, apart from mere pumping.
+// The worker announces an assignment, when it asks for the fitting.
 pub fn news(before: Trial, after: Trial) -> List<Text> {
-  var lines = List<Text>(), assignments = List<Text>()
+  var lines = List<Text>()
   for index, tried in after.designs {
     was = before.designs[index]
     for at, seal in tried.specimens {
-      if was.specimens[at].state is :waiting and seal.rig is some(rig) {
-        assignments.push("{seal.label}: fit it in rig {rig}")
-      } else if change_in(was.specimens[at], seal, after.rules) is some(change) {
+      if was.specimens[at].state is :waiting { continue }
+      if change_in(was.specimens[at], seal, after.rules) is some(change) {
         lines.push("{seal.label}: {change}")
       }
     }
@@ -80,8 +80,7 @@ pub fn news(before: Trial, after: Trial) -> List<Text> {
     }
   }
 
-  // A rig is reassigned because of the other changes, so that comes last.
-  lines + assignments
+  lines
 }
 
 fn change_in(was: Specimen, seal: Specimen, rules: Rules) -> Text? {

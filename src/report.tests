@@ -67,8 +67,6 @@ test "a failure's range is widened by the strokes that a reset lost" {
 
     """
   expect story.log == [
-    "L1: fit it in rig north",
-    "L2: fit it in rig south",
     "L1: the counter was reset, so up to 500 strokes aren't counted",
     "L2: sound at 1,000 strokes",
     "L1: failed between 0 and 1,500 strokes",

@@ -102,12 +102,12 @@ fn Worker.drive_until_deadline(self) {
 }
 
 fn Worker.drive(self, driven: Rig) {
-  var last_trouble: Text? = none
+  var last_trouble: Text? = none, last_order: Order? = none
   while not tasks.is_canceled() {
     undecided = Saved.undecided_count()
     if undecided == 0 { return }
 
-    trouble = @poll(driven)
+    trouble = @poll(driven, edit last_order)
     if trouble != last_trouble and not tasks.is_canceled() {
       log("rig {driven.name}: {trouble else "working again"}")
     }
@@ -121,7 +121,7 @@ fn Worker.drive(self, driven: Rig) {
 
 // Reads the rig's status and sends its next order. Returns what's wrong with the rig, if anything.
 // Silence isn't a fault, since it's what a power cut looks like.
-fn Worker.poll(self, driven: Rig) -> Text? {
+fn Worker.poll(self, driven: Rig, edit last_order: Order?) -> Text? {
   // A rig is sent only the order that was saved for the status that it gave, and for that session.
   claim before Rig.send(to, session, sent) {
     to.name == driven.name
@@ -142,6 +142,9 @@ fn Worker.poll(self, driven: Rig) -> Text? {
   ) catch tasks.CancelReason(_) {
     return none
   }
+
+  if order is :fit(label) and last_order != order { log("{label}: fit it in rig {driven.name}") }
+  last_order = order
 
   driven.send(status.session, order) catch e {
     if fault is none { return "an order failed: {e.operator_message()}" }
