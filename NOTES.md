@@ -7,6 +7,9 @@ SPEC.md is a brief, so these were decided here. The owner may want them otherwis
 - **Should a rig that doesn't count its faults be refused?** It's accepted, so that a controller without `fault_count` still works. But on such a rig, a fault that's cleared before the worker reads it looks like a power cut, so rule 1 below can be broken.
 - **May a specimen carry on after a rig fault?** No, since the fault may have damaged it. It's neither a survivor nor a failure, so a design can be dropped without having failed. Its verdict is then "inconclusive".
 - **What does "evenly" mean when specimens last different times?** A free rig takes the design that it has had least often. No rig is left idle for the sake of an even spread.
+- **Should a specimen that was never seen fitted leave a rig that has gone silent?** No, since a person may have fitted it. So one dead rig can hold up a verdict until the deadline while the others stand idle, unless it's retired. A time limit could move the specimen instead.
+- **Should a fitting be called off when its design gets a verdict?** RIGS.md has no call for that. If the rig has no other work, it goes on waiting for a specimen that isn't needed.
+- **May a good design lose its pass to a power cut?** Yes. Lost strokes are pumped again, so a seal that only just outlasts the target may leak before it's confirmed there, and leave its design inconclusive. A smaller `strokes_ahead` makes that rarer.
 
 ## Rules that must always hold
 1. A specimen that was stopped by a rig fault or the deadline is never counted as a failed seal.

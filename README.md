@@ -5,7 +5,7 @@ Pumps hand pump seals on several rigs at once, until each one leaks or reaches a
     seal-trial run FOLDER       # starts or resumes the trial in FOLDER/plan.json, and prints the report
     seal-trial report FOLDER    # prints the results so far, even while it's running
 
-`run` logs what happens on standard error, including which specimen to fit in which rig. After Ctrl-C or a power cut, run it again. It exits with 0 when every design has its verdict, 3 if the deadline came first, 2 for a mistake in the plan, and 1 for any other failure.
+`run` logs what happens on standard error, including which specimen to fit in which rig. Ctrl-C stops the rigs and prints the results so far. After that or a power cut, run it again. It exits with 0 when every design has its verdict, 3 if the deadline came first, 2 for a mistake in the plan, and 1 for any other failure.
 
 ## Try it
 This takes a few seconds, on pretend rigs. Remove demo/saved to start again.
@@ -49,10 +49,10 @@ The first four are fixed once the trial has begun. To change the others, edit th
 
 ## What's proved
 **Each reading of a rig.** These hold for `Trial.step`, which the worker calls, from any state of the trial. The rules are spelled out in [evidence.stet](src/evidence.stet) and [allocation.stet](src/allocation.stet).
-- A specimen is marked as failed only by a leak over the limit, measured at its present count with the pump at rest, on a rig that reports no fault. Neither a reported fault nor retiring a rig adds to any design's failures.
+- A specimen is marked as failed only by a leak over the limit, measured at its present count with the pump at rest, on a rig that shows no fault. Neither a reported fault nor retiring a rig adds to any design's failures.
 - A specimen survives only by passing such a check with at least the target in confirmed strokes. The result of a check that's due is never ignored.
-- Strokes are confirmed exactly when they were ordered, and then read in the same counter session from a rig that holds the specimen and has no fault. A reset confirms none.
-- A specimen is put down to a rig fault only if its rig reports one, miscounts it or is retired.
+- Strokes are confirmed exactly when they were ordered, and then read in the same counter session from a rig that holds the specimen and shows no fault. A reset confirms none.
+- A specimen that has been seen fitted is put down to a rig fault exactly when its rig shows one, miscounts it or is retired. A rig shows a fault by reporting it, or by a change in its `fault_count` since then. Without that count, a fault that's cleared unseen is missed.
 - A reading changes only that rig's specimen and the one that it's given next, and never a design that has passed or been dropped. A rig holds at most one specimen of the undecided designs.
 - An order to fit, pump or check is for that specimen. A pump order is recorded, and goes no further than `strokes_ahead`, the next check or the target.
 - Only a healthy rig is given a specimen, and it's told to stand idle only if no undecided design has one waiting. It gets a design that it has had least often.
@@ -69,13 +69,14 @@ The first four are fixed once the trial has begun. To change the others, edit th
 - An order to fit, pump or check is sent only to the rig whose status led to it, for that session, and only once all that the reading changed has been saved. The step uses the plan's `strokes_ahead`.
 - A trial is loaded only if it has the plan's target, check interval, leak limit, designs and specimens. Comparing it with the plan fails only if one of those differs, or a rig that holds a specimen has left the plan.
 - The worker is handed exactly the rigs that aren't retired. The retired ones give up their specimens before any rig is driven.
+- A worker that has the trial's lock goes on to stop the rigs whether it succeeds or fails, and one without the lock never does. That the stop reaches each rig is only tested.
 
 The proofs cover one reading or one call at a time, and the calls that return. They stop where a trial is handed to `Store.save`, an order to `Rig.send`, and a verdict or a range to the report.
 
 ## What's only tested
 - That a save survives a power cut and reads back the same, and that the rigs' tasks, and two workers, don't overwrite each other's changes.
 - Reading the plan, the HTTP calls to rigs, and the wording and numbers in the report and the log.
-- All that concerns time: that trials reach an end, the poll interval, that a rig leaves a decided design at once, and stopping at the deadline, at a signal or when a save fails.
+- All that concerns time: that trials reach an end, whether a report says that the deadline has come, the poll interval, that a rig leaves a decided design at once, and stopping at the deadline, at a signal or when a save fails.
 
 The tests compare results with fake rigs that know each seal's real life, under power cuts, kills, disk failures, and lost or late calls. Some of those rigs take several polls to fit a specimen or finish a check, and power cuts and verdicts come in between. It hasn't been run on real rigs.
 
