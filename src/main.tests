@@ -13,6 +13,7 @@ shared type FakeRigs {
   world: Lab,
   pumped_until_ms: Int? = none,
   last_read: Map<Text, Status> = Map(),
+  hiding_fault_count: Set<Text> = Set(),
 }
 
 fn FakeRigs.new() -> FakeRigs {
@@ -51,12 +52,22 @@ fn FakeRigs.take_out(edit self, name: Str) {
 
 fn FakeRigs.repair(edit self, name: Str) { @world.repair(name) }
 
+fn FakeRigs.hide_fault_count(edit self, name: Str) { @hiding_fault_count.add(name) }
+
+fn without_fault_count(status: Status) -> Text {
+  json.encode(status).replace(",\"fault_count\":{status.fault_count}", "")
+}
+
 FakeRigs is Peers {
   fn respond(edit self, request: PeerRequest) -> FakeResponse {
     @pump_until(request.at.ms())
     order: Order = match request.route {
       ["GET", "status"] => {
         status = @world.status(request.peer)
+        if @hiding_fault_count.has(request.peer) {
+          return FakeResponse { body: without_fault_count(status) }
+        }
+
         @last_read[request.peer] = status
         return FakeResponse { body: json.encode(status) }
       }
@@ -87,6 +98,19 @@ fn usual_plan() -> Text {
         \{"name": "Leather", "survivors_needed": 2, "specimens": ["L1", "L2", "L3"]},
         \{"name": "Nitrile", "survivors_needed": 2, "specimens": ["N1", "N2", "N3"]}
       ]
+    }
+    """
+}
+
+// Leather has L1 alone, which is checked every 100 strokes.
+fn one_seal_plan(rigs: [Str]) -> Text {
+  entries = rigs.map(name => "\{\"name\": \"{name}\", \"url\": \"{peer_address(name)}\"}")
+  """
+    \{
+      "target_strokes": 300, "check_every_strokes": 100, "max_leak_ml_per_minute": 5,
+      "deadline": "2027-03-01T10:00:00Z",
+      "rigs": [{entries.join(", ")}],
+      "designs": [\{"name": "Leather", "survivors_needed": 1, "specimens": ["L1"]}]
     }
     """
 }
@@ -510,6 +534,25 @@ test "a fault that's cleared while the worker is off still stops its specimen" {
     expect finished.stdout.contains("L1  north  stopped by a rig fault: 100 confirmed strokes")
     expect finished.stdout.contains("Leather: inconclusive")
     expect finished.exit_code == 0 and finished.stdout.count("rig fault") == 1
+  })
+}
+
+test "a rig that doesn't count its faults can't turn a breakdown into a failed seal" {
+  with_plan(() => {
+    write_file("trial/plan.json", one_seal_plan(["north"]))
+    Peers.hide_fault_count("north")
+    worker = start_command("run trial")
+    wait(15s)
+    Peers.break_down("north")
+    Peers.repair("north")
+    _ = worker.wait_for_exit(1h)
+    expect worker.stdout() == """
+      Target: 300 strokes
+
+      Leather: inconclusive (0 of 1 survived, 1 needed)
+        L1  -  not started by the deadline
+
+      """
   })
 }
 
