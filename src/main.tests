@@ -54,6 +54,8 @@ fn FakeRigs.repair(edit self, name: Str) { @world.repair(name) }
 
 fn FakeRigs.hide_fault_count(edit self, name: Str) { @hiding_fault_count.add(name) }
 
+fn FakeRigs.show_fault_count(edit self, name: Str) { _ = @hiding_fault_count.swap_remove(name) }
+
 fn without_fault_count(status: Status) -> Text {
   json.encode(status).replace(",\"fault_count\":{status.fault_count}", "")
 }
@@ -553,6 +555,25 @@ test "a rig that doesn't count its faults can't turn a breakdown into a failed s
         L1  -  not started by the deadline
 
       """
+  })
+}
+
+test "whenever a rig leaves out its count of faults, nothing is counted or ordered until it's back" {
+  delay = 5s + 10s * each(0..5)
+  with_plan(() => {
+    write_file("trial/plan.json", one_seal_plan(["north"]))
+    worker = start_command("run trial")
+    wait(delay)
+    before = saved_trial()
+    since = checkpoint()
+    Peers.hide_fault_count("north")
+    wait(1m)
+    expect saved_trial() == before
+    expect since.outgoing_calls("").size == since.outgoing_calls("GET /status").size
+
+    Peers.show_fault_count("north")
+    expect worker.wait_for_exit(2m) == 0
+    expect worker.stdout().contains("L1  north  failed between 100 and 200 strokes")
   })
 }
 
