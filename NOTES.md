@@ -4,7 +4,6 @@
 SPEC.md is a brief, so these were decided here. The owner may want them otherwise.
 
 - **How does the worker talk to a rig?** No hardware is named. Each rig is taken to have a small controller that speaks HTTP, counts strokes, stops at a count that it's given, and measures leaks. RIGS.md has the details.
-- **Should a rig that doesn't count its faults be refused?** It's accepted, so that a controller without `fault_count` still works. But on such a rig, a fault that's cleared before the worker reads it looks like a power cut, so rule 1 below can be broken.
 - **May a specimen carry on after a rig fault?** No, since the fault may have damaged it. It's neither a survivor nor a failure, so a design can be dropped without having failed. Its verdict is then "inconclusive".
 - **What does "evenly" mean when specimens last different times?** A free rig takes the design that it has had least often. No rig is left idle for the sake of an even spread.
 - **Should a specimen that was never seen fitted leave a rig that has gone silent?** No, since a person may have fitted it. So one dead rig can hold up a verdict until the deadline while the others stand idle, unless it's retired. A time limit could move the specimen instead.
@@ -19,6 +18,7 @@ SPEC.md is a brief, so these were decided here. The owner may want them otherwis
 5. No rig is given more work on a design that has its verdict, and no healthy rig is idle while a specimen is waiting.
 6. A power cut, of a rig or of the worker, loses no result and counts no stroke twice.
 7. A rig holds at most one specimen of the designs that are undecided.
+8. No stroke or leak check is counted from a status that doesn't give the rig's count of faults.
 
 ## Other rules
 - A rig that doesn't answer is taken to have lost power. Its specimen waits for it until the deadline, or until the rig is retired, which counts as a rig fault.

@@ -47,12 +47,14 @@ A failure's range runs from the confirmed strokes at the last check that it pass
 
 The first four are fixed once the trial has begun. To change the others, edit the plan and restart the worker. [RIGS.md](RIGS.md) says what a rig's controller has to do, and all that follows assumes that it does so.
 
+A rig's status has to give its `fault_count`, or a breakdown could pass for a power cut. Nothing is counted from a status without it. That rig is treated as silent, the log says so once, and the others carry on. It's used as usual once it gives the count.
+
 ## What's proved
 **Each reading of a rig.** These hold for `Trial.step`, which the worker calls, from any state of the trial. The rules are spelled out in [evidence.stet](src/evidence.stet) and [allocation.stet](src/allocation.stet).
 - A specimen is marked as failed only by a leak over the limit, measured at its present count with the pump at rest, on a rig that shows no fault. Neither a reported fault nor retiring a rig adds to any design's failures.
 - A specimen survives only by passing such a check with at least the target in confirmed strokes. The result of a check that's due is never ignored.
 - Strokes are confirmed exactly when they were ordered, and then read in the same counter session from a rig that holds the specimen and shows no fault. A reset confirms none.
-- A specimen that has been seen fitted is put down to a rig fault exactly when its rig shows one, miscounts it or is retired. A rig shows a fault by reporting it, or by a change in its `fault_count` since then. Without that count, a fault that's cleared unseen is missed.
+- A specimen that has been seen fitted is put down to a rig fault exactly when its rig shows one, miscounts it or is retired. A rig shows a fault by reporting it, or by a change in its `fault_count` since then.
 - A reading changes only that rig's specimen and the one that it's given next, and never a design that has passed or been dropped. A rig holds at most one specimen of the undecided designs.
 - An order to fit, pump or check is for that specimen. A pump order is recorded, and goes no further than `strokes_ahead`, the next check or the target.
 - Only a healthy rig is given a specimen, and it's told to stand idle only if no undecided design has one waiting. It gets a design that it has had least often.
@@ -75,7 +77,7 @@ The proofs cover one reading or one call at a time, and the calls that return. T
 
 ## What's only tested
 - That a save survives a power cut and reads back the same, and that the rigs' tasks, and two workers, don't overwrite each other's changes.
-- Reading the plan, the HTTP calls to rigs, and the wording and numbers in the report and the log.
+- Reading the plan, the HTTP calls to rigs, refusing a status that has no `fault_count`, and the wording and numbers in the report and the log.
 - All that concerns time: that trials reach an end, whether a report says that the deadline has come, the poll interval, that a rig leaves a decided design at once, and stopping at the deadline, at a signal or when a save fails.
 
 The tests compare results with fake rigs that know each seal's real life, under power cuts, kills, disk failures, and lost or late calls. Some of those rigs take several polls to fit a specimen or finish a check, and power cuts and verdicts come in between. It hasn't been run on real rigs.

@@ -14,7 +14,7 @@ Each rig answers these HTTP calls below its `url`, with JSON bodies. There's no 
 | `specimen` | The label of the specimen that's fitted, or null |
 | `check` | This session's latest finished leak check and the count at which it was made, or null. The leak is a whole number |
 | `fault` | What's wrong with the rig itself, or null. A fault stops the pump, and is reported until a person clears it, which begins a new session. A power cut isn't a fault |
-| `fault_count` | How many faults the rig has ever had, kept through power cuts. It shows a fault that was cleared while the worker wasn't reading the rig. If it's left out, it's taken as 0, and such a fault looks like a power cut |
+| `fault_count` | How many faults the rig has ever had, kept through power cuts. It shows a fault that was cleared while the worker wasn't reading the rig. It's required. A status where it's left out or null is no status: nothing in it is counted, and the rig is treated as silent until it gives the count |
 
 ## Orders
 The rig answers at once with any 2xx status, and then does the work. It refuses an order for another session with 409. The worker repeats its order at every poll, so a repeat mustn't restart work that's under way.

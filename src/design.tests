@@ -9,7 +9,15 @@ fn specimen_that(fate: Fate) -> Specimen {
   if fate is :waits { return seal }
 
   seal.assign("north")
-  var status = Status { rig: "north", session: "a", strokes: 0, is_pumping: false, specimen: "A1" }
+  var status = Status {
+    rig: "north",
+    session: "a",
+    strokes: 0,
+    is_pumping: false,
+    specimen: "A1",
+    fault_count: 0,
+  }
+
   if fate is :leaks_perhaps_late {
     seal.observe(Status { ..status, session: "earlier" }, one_check)
     _ = seal.order_strokes(one_check, 10)

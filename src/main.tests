@@ -14,6 +14,7 @@ shared type FakeRigs {
   pumped_until_ms: Int? = none,
   last_read: Map<Text, Status> = Map(),
   hiding_fault_count: Set<Text> = Set(),
+  scripted: Map<Text, Text> = Map(),  // each of these rigs gives this answer to every call
 }
 
 fn FakeRigs.new() -> FakeRigs {
@@ -52,6 +53,10 @@ fn FakeRigs.take_out(edit self, name: Str) {
 
 fn FakeRigs.repair(edit self, name: Str) { @world.repair(name) }
 
+fn FakeRigs.set_life(edit self, label: Str, life: Int) { @world.seals[label].life = life }
+
+fn FakeRigs.script(edit self, name: Str, answer: Str) { @scripted[name] = answer }
+
 fn FakeRigs.hide_fault_count(edit self, name: Str) { @hiding_fault_count.add(name) }
 
 fn FakeRigs.show_fault_count(edit self, name: Str) { _ = @hiding_fault_count.swap_remove(name) }
@@ -62,6 +67,8 @@ fn without_fault_count(status: Status) -> Text {
 
 FakeRigs is Peers {
   fn respond(edit self, request: PeerRequest) -> FakeResponse {
+    if @scripted.get(request.peer) is some(body) { return FakeResponse { body } }
+
     @pump_until(request.at.ms())
     order: Order = match request.route {
       ["GET", "status"] => {
@@ -539,6 +546,36 @@ test "a fault that's cleared while the worker is off still stops its specimen" {
   })
 }
 
+// The status of north while it holds L1.
+fn north_at(strokes: u32) -> Status {
+  Status { rig: "north", session: "a", strokes, is_pumping: false, specimen: "L1", fault_count: 3 }
+}
+
+// The rig gives this status from now on, and one poll passes.
+fn have_read(status: Status) {
+  Peers.script(status.rig, json.encode(status))
+  wait(10s)
+}
+
+// Returns halfway between two polls, once L1 has been seen fitted in north.
+fn start_with_l1_fitted() -> scenarios.HostProcess {
+  write_file("trial/plan.json", one_seal_plan(["north"]))
+  Peers.script("north", json.encode(north_at(0)))
+  worker = start_command("run trial")
+  wait(15s)
+  worker
+}
+
+// Returns what `report` says of L1, which is its last specimen and is on north.
+fn reported_l1() -> Text {
+  (_, outcome) = run_command("report trial").stdout.cut_text("\n  L1  north  ")
+  (outcome else panic("L1 isn't on north")).trim_suffix("\n")
+}
+
+fn lines_on_norths_count(log: Str) -> Size {
+  log.lines().count(line => line.contains("north") and line.contains("fault_count"))
+}
+
 test "a rig that doesn't count its faults can't turn a breakdown into a failed seal" {
   with_plan(() => {
     write_file("trial/plan.json", one_seal_plan(["north"]))
@@ -555,6 +592,51 @@ test "a rig that doesn't count its faults can't turn a breakdown into a failed s
         L1  -  not started by the deadline
 
       """
+  })
+}
+
+test "a rig that doesn't count its faults gets no work, and the others carry on" {
+  with_plan(() => {
+    write_file("trial/plan.json", one_seal_plan(["north", "south"]))
+    Peers.hide_fault_count("north")
+    Peers.set_life("L1", 999)
+    since = checkpoint()
+    finished = run_command("run trial")
+    expect finished.exit_code == 0 and finished.stdout.contains("L1  south  survived 300 strokes")
+
+    expect since.outgoing_calls("GET /status").count(call => call.peer == "north") > 5
+    for order in ["POST /fit", "POST /pump", "POST /check"] {
+      expect since.outgoing_calls(order).all(call => call.peer == "south")
+    }
+
+    expect lines_on_norths_count(finished.stderr) == 1
+  })
+}
+
+test "a missing count of faults is logged once, however the rest of the status changes" {
+  with_plan(() => {
+    write_file("trial/plan.json", one_seal_plan(["north"]))
+    Peers.script("north", without_fault_count(north_at(0)))
+    worker = start_command("run trial")
+    for strokes in [7, 70, 700] {
+      wait(10s)
+      Peers.script("north", without_fault_count(north_at(u32(strokes))))
+    }
+
+    wait(15s)
+    expect lines_on_norths_count(worker.stderr()) == 1
+  })
+}
+
+test "strokes from a status with no count of faults wait for one that has it" {
+  with_plan(() => {
+    _ = start_with_l1_fitted()
+    have_read(north_at(50))
+    Peers.script("north", without_fault_count(north_at(60)))
+    wait(10s)
+    expect reported_l1() == "running: 50 confirmed strokes, not checked"
+    have_read(north_at(70))
+    expect reported_l1() == "running: 70 confirmed strokes, not checked"
   })
 }
 

@@ -13,7 +13,9 @@ pub data Status is Json {
   specimen: Text? = none,  // the label of the specimen that's fitted
   check: Check? = none,
   fault: Text? = none,
-  fault_count: u32 = 0,  // how many faults it has ever had
+  // How many faults it has ever had. It has no default, since without it a fault that was cleared
+  // between two readings would look like a power cut.
+  fault_count: u32,
 }
 
 pub fn Status.reading(self) -> Reading { Reading { session: @session, strokes: @strokes } }

@@ -8,7 +8,15 @@ const short_trial = Rules {
 
 fn at(session: Str, strokes: u32, leak: u32? = none) -> Status {
   check = leak.map(amount => Check { strokes, leak_ml_per_minute: amount })
-  Status { rig: "north", session, strokes, is_pumping: false, specimen: "A1", check }
+  Status {
+    rig: "north",
+    session,
+    strokes,
+    is_pumping: false,
+    specimen: "A1",
+    check,
+    fault_count: 0,
+  }
 }
 
 // Returns a specimen that has been sent all the strokes that it may have after each status.

@@ -13,11 +13,11 @@ fn trial_of(names: [Str], survivors_needed: design.Needed) -> Trial {
 }
 
 fn empty(rig: Str) -> Status {
-  Status { rig, session: "empty", strokes: 0, is_pumping: false }
+  Status { rig, session: "empty", strokes: 0, is_pumping: false, fault_count: 0 }
 }
 
 fn holding(rig: Str, label: Str, strokes: u32) -> Status {
-  Status { rig, session: label, strokes, is_pumping: false, specimen: label }
+  Status { rig, session: label, strokes, is_pumping: false, specimen: label, fault_count: 0 }
 }
 
 // Pumps an assigned specimen to its check, and returns the rig's next order.

@@ -9,7 +9,7 @@ import time
 from http.server import BaseHTTPRequestHandler, HTTPServer
 
 PROGRAM, PORT = os.environ["PROGRAM"], int(os.environ["PORT"])
-status = {"rig": "north", "session": "empty", "strokes": 0, "is_pumping": False}
+status = {"rig": "north", "session": "empty", "strokes": 0, "is_pumping": False, "fault_count": 0}
 orders = []
 
 
