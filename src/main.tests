@@ -6,7 +6,7 @@ import server/scenarios {
   write_file,
 }
 import ./lab { Lab }
-import ./protocol { Order, Status }
+import ./protocol { Check, Order, Status }
 
 // The rigs north and south, which each make ten strokes a second.
 shared type FakeRigs {
@@ -656,6 +656,53 @@ test "whenever a rig leaves out its count of faults, nothing is counted or order
     Peers.show_fault_count("north")
     expect worker.wait_for_exit(2m) == 0
     expect worker.stdout().contains("L1  north  failed between 100 and 200 strokes")
+  })
+}
+
+test "a specimen that has been taken out isn't reported as running" {
+  with_plan(() => {
+    _ = start_with_l1_fitted()
+    have_read(north_at(50))
+    have_read(Status { ..north_at(50), specimen: each(none, "N1") })
+    expect reported_l1() == "to be refitted: 50 confirmed strokes, not checked"
+  })
+}
+
+// L1 passes its check at 100, is read at 150, and is then taken out.
+fn start_and_take_out_l1() -> scenarios.HostProcess {
+  worker = start_with_l1_fitted()
+  have_read(Status { ..north_at(100), check: Check { strokes: 100, leak_ml_per_minute: 0 } })
+  have_read(north_at(150))
+  have_read(Status { ..north_at(150), specimen: none })
+  expect reported_l1() == "to be refitted: 150 confirmed strokes, sound at 100"
+  worker
+}
+
+test "a specimen is still to be refitted while the worker is off, and until it's read fitted" {
+  with_plan(() => {
+    worker = start_and_take_out_l1()
+    worker.signal(:int)
+    expect worker.wait_for_exit(1s) == 130
+    expect run_command("report trial").stdout == worker.stdout()
+    expect reported_l1() == "to be refitted: 150 confirmed strokes, sound at 100"
+
+    set_peer("north", :down)
+    _ = start_command("run trial")
+    wait(15s)
+    expect reported_l1() == "to be refitted: 150 confirmed strokes, sound at 100"
+
+    set_peer("north", :ok)
+    have_read(Status { ..north_at(0), session: "b" })
+    expect reported_l1() == "running: 150 confirmed strokes, sound at 100"
+  })
+}
+
+test "the deadline stops a specimen that was to be refitted" {
+  with_plan(() => {
+    worker = start_and_take_out_l1()
+    move_clock(1h)
+    expect worker.wait_for_exit(2s) == 3 and run_command("report trial").stdout == worker.stdout()
+    expect reported_l1() == "stopped by the deadline: 150 confirmed strokes, sound at 100"
   })
 }
 
