@@ -128,6 +128,12 @@ pub fn Lab.cut_power(edit self, name: Str) {
   }
 }
 
+// Someone takes the specimen out, and may put another in.
+pub fn Lab.swap_specimen(edit self, name: Str, take other: Text?) {
+  @cut_power(name)
+  @rigs[name].fitted = other
+}
+
 pub fn Lab.break_down(edit self, name: Str) {
   @rigs[name].fault = "burst hose"
   @rigs[name].fault_count += 1

@@ -46,10 +46,7 @@ fn FakeRigs.break_down(edit self, name: Str) { @world.break_down(name) }
 
 fn FakeRigs.miscount(edit self, name: Str) { @world.rigs[name].count += 1000 }
 
-fn FakeRigs.take_out(edit self, name: Str) {
-  @world.cut_power(name)
-  @world.rigs[name].fitted = none
-}
+fn FakeRigs.take_out(edit self, name: Str) { @world.swap_specimen(name, none) }
 
 fn FakeRigs.repair(edit self, name: Str) { @world.repair(name) }
 

@@ -1,7 +1,8 @@
 import ./lab { Lab }
+import ./protocol { Status }
 
 // A trial on the rigs north and south, and all of its news.
-type Story { results: Trial, rigs: Lab, log: List<Text> = [] }
+type Story { results: Trial, rigs: Lab, log: List<Text> = [], last_read: Map<Text, Status> = Map() }
 
 fn Story.new(lives: [(Str, Int)], survivors_needed: design.Needed) -> Story {
   rules = Rules { target_strokes: 2000, check_every_strokes: 1000, max_leak_ml_per_minute: 5 }
@@ -17,6 +18,7 @@ fn Story.play(edit self, rounds: Int) {
     for rig in ["north", "south"] {
       before = copy @results
       status = @rigs.status(rig)
+      @last_read[rig] = status
       _ = @rigs.obey(rig, status.session, @results.step(status, 500))
       @log.append(news(before, @results))
     }
@@ -104,4 +106,51 @@ test "a power cut straight after a check doesn't hide a leak that came before th
       L1  north  failed between 1,000 and 2,000 strokes
 
     """
+}
+
+type RigName = north | south
+type Mishap = nothing | taken_out | swapped | power_cut | breakdown
+
+fn Story.expect_report_of_last_readings(self) {
+  tried = @results.designs[0]
+  for is_past_deadline in [false, true] {
+    rows =
+      text(@results, is_past_deadline).lines().last_items(tried.specimens.size).map(row => "{row}")
+    for at, seal in tried.specimens {
+      is_under_way = tried.is_undecided()
+        and not is_past_deadline
+        and seal.state is :on_rig
+        and seal.wear.session is not none
+      is_fitted = seal.rig is some(rig) and @last_read[rig].specimen == seal.label
+      expect rows[at].contains("running: ") == (is_under_way and is_fitted)
+      expect rows[at].contains("to be refitted: ") == (is_under_way and not is_fitted)
+    }
+  }
+}
+
+test "a specimen is running exactly when its rig's latest reading shows it" (
+  are_jobs_slow: Bool,
+  mishaps: List<(RigName, Mishap)>,
+) {
+  var story = Story.new([("L1", 9999), ("L2", 700), ("L3", 9999), ("L4", 9999)], 2)
+  story.rigs.job_time = if are_jobs_slow { 1200 } else { 0 }
+
+  // Generated lists are short, so they're repeated to reach the verdict.
+  for (rig, mishap) in mishaps + mishaps + mishaps {
+    match mishap {
+      :nothing => {}
+      :taken_out => story.rigs.swap_specimen(rig.name, none)
+      :swapped => story.rigs.swap_specimen(rig.name, "spare")
+      :power_cut => story.rigs.cut_power(rig.name)
+      :breakdown => {
+        story.rigs.break_down(rig.name)
+        story.rigs.repair(rig.name)
+      }
+    }
+
+    for _ in 0..3 {
+      story.play(1)
+      story.expect_report_of_last_readings()
+    }
+  }
 }
