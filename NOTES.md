@@ -19,6 +19,7 @@ SPEC.md is a brief, so these were decided here. The owner may want them otherwis
 6. A power cut, of a rig or of the worker, loses no result and counts no stroke twice.
 7. A rig holds at most one specimen of the designs that are undecided.
 8. No stroke or leak check is counted from a status that doesn't give the rig's count of faults.
+9. The report never calls a specimen running when its rig's latest reading showed that it isn't fitted.
 
 ## Other rules
 - A rig that doesn't answer is taken to have lost power. Its specimen waits for it until the deadline, or until the rig is retired, which counts as a rig fault.
@@ -27,6 +28,9 @@ SPEC.md is a brief, so these were decided here. The owner may want them otherwis
 - Any change in a rig's `fault_count` since its specimen was seen fitted is a rig fault, even if the rig is now healthy.
 - A specimen that hadn't been seen fitted when its rig had a fault goes back to wait for any rig.
 - A rig that reports the wrong specimen, or none, is asked for the right one again. Nothing is counted meanwhile.
+- A specimen that had been seen fitted is "to be refitted" from a reading in which its healthy rig holds another or none, until one that shows it fitted again. That holds while the worker is off. A rig fault, a verdict or the deadline has its usual wording instead.
+- A status becomes a reading when it's saved. One that arrives just as the worker is stopped may be dropped, and the rig is then read afresh by the next run.
+- In a trial that was saved before removals were recorded, a specimen that's out is "running" until its rig is next read.
 - A leak check counts only if it's due, was made at the rig's present count, and the pump is still at rest.
 - A verdict can't recall an order that's already on its way, so a rig may make a few more strokes, or a person may fit a specimen that's no longer needed. Nothing more is counted for that design.
 - A rig that answers under another name is treated as silent.

@@ -31,6 +31,8 @@ The report has a section like this for each design:
 
 A failure's range runs from the confirmed strokes at the last check that it passed, to the most that it can have had when the leak was found.
 
+A specimen that's "to be refitted" was running until its rig showed another specimen or none. That rig is waiting for a person to put it back.
+
 ## The plan
 [demo/plan.json](demo/plan.json) is an example.
 
@@ -55,6 +57,7 @@ A rig's status has to give its `fault_count`, or a breakdown could pass for a po
 - A specimen survives only by passing such a check with at least the target in confirmed strokes. The result of a check that's due is never ignored.
 - Strokes are confirmed exactly when they were ordered, and then read in the same counter session from a rig that holds the specimen and shows no fault. A reset confirms none.
 - A specimen that has been seen fitted is put down to a rig fault exactly when its rig shows one, miscounts it or is retired. A rig shows a fault by reporting it, or by a change in its `fault_count` since then.
+- A specimen that has been seen fitted, and that goes on, is marked as taken out exactly when the reading doesn't show it. The words for a marked specimen never begin with "running", and those for an unmarked one never begin with "to be refitted". That the report prints those words is only tested.
 - A reading changes only that rig's specimen and the one that it's given next, and never a design that has passed or been dropped. A rig holds at most one specimen of the undecided designs.
 - An order to fit, pump or check is for that specimen. A pump order is recorded, and goes no further than `strokes_ahead`, the next check or the target.
 - Only a healthy rig is given a specimen, and it's told to stand idle only if no undecided design has one waiting. It gets a design that it has had least often.

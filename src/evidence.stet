@@ -83,6 +83,13 @@ pub spec fn notes_faults(was: Specimen, now: Specimen, status: Status) -> Bool {
   }
 }
 
+// A specimen that has been seen fitted, and that goes on, is marked as taken out exactly when this
+// status doesn't show it.
+pub spec fn notes_removal(now: Specimen, status: Status) -> Bool {
+  if now.state is not :on_rig or now.wear.session is none { return true }
+  now.is_taken_out == (status.specimen != now.label)
+}
+
 // A seal fails only by a leak over the limit, measured at its present count.
 pub spec fn fails_only_by_a_leak(
   was: Specimen,
@@ -145,6 +152,7 @@ pub spec fn follows_from(was: Specimen, now: Specimen, status: Status, rules: Ru
   counts_exactly(was, now, status)
     and stops_only_for_a_fault(was, now, status)
     and notes_faults(was, now, status)
+    and notes_removal(now, status)
     and fails_only_by_a_leak(was, now, status, rules)
     and survives_only_by_a_check(was, now, status, rules)
     and acts_on_a_due_check(was, now, status, rules)

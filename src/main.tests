@@ -247,6 +247,18 @@ test "a trial that the first version saved is resumed" {
   })
 }
 
+test "a trial that was saved with no word of what's taken out reads as it did until it's next run" {
+  with_plan(() => {
+    write_file("trial/saved/trial.json", first_version)
+    expect run_command("report trial").stdout.count("running: 100 confirmed strokes") == 2
+
+    // Both rigs are empty.
+    _ = start_command("run trial")
+    wait(5s)
+    expect run_command("report trial").stdout.count("to be refitted: 100 confirmed strokes") == 2
+  })
+}
+
 fn are_all_stopped() -> Bool { Peers.world.rigs.all((_, each) => each.stop_at == 0) }
 
 test "the deadline stops the rigs without failing a seal, and a later one resumes the trial" {

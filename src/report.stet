@@ -14,6 +14,11 @@ fn progress(seal: Specimen) -> Text {
 }
 
 fn outcome(seal: Specimen, rules: Rules, reason: Reason) -> Text {
+  // A specimen that has been taken out is never called running, and no other is to be refitted.
+  claim if seal.is_taken_out { not result.starts_with("running") }
+  claim result.starts_with("to be refitted")
+    == (seal.is_taken_out and seal.is_unfinished() and reason is :in_progress)
+
   match seal.state {
     :survived => "survived {seal.wear.confirmed.with_commas()} strokes"
     :leaked => {
@@ -29,6 +34,7 @@ fn outcome(seal: Specimen, rules: Rules, reason: Reason) -> Text {
 fn unfinished_outcome(seal: Specimen, reason: Reason) -> Text {
   was_fitted = seal.wear.session is not none
   match reason {
+    :in_progress if seal.is_taken_out => "to be refitted: {progress(seal)}"
     :in_progress if was_fitted => "running: {progress(seal)}"
     :in_progress => if seal.state is :waiting { "waiting for a rig" } else { "to be fitted" }
     :not_needed => if was_fitted { "no longer needed: {progress(seal)}" } else { "not needed" }

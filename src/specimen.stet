@@ -25,10 +25,13 @@ pub type Specimen {
   pub readonly sound_at: Int = 0,  // its confirmed strokes at the last leak check that it passed
   pub readonly sound_at_most: Int = 0,  // the most that it can have had at that check
   pub readonly fault_count: u32? = none,  // its rig's count of faults when it was seen fitted
+  // It has been seen fitted, but its healthy rig last showed another specimen or none.
+  pub readonly is_taken_out: Bool = false,
 }
   claim 0 <= @sound_at <= @wear.confirmed
   claim (@state is :waiting) == (@rig is none)
   claim if @wear.session is none { @fault_count is none }
+  claim if @is_taken_out { @wear.session is not none }
 
 pub Specimen is Json
 
@@ -124,7 +127,10 @@ pub fn Specimen.observe(edit self, status: Status, rules: Rules) {
   claim truth.stays_true(old self, self, status, rules)
 
   if @has_met_a_fault(status) { return @stop_for_rig_fault() }
-  if status.specimen != @label { return }
+
+  is_fitted = status.specimen == @label
+  @is_taken_out = not is_fitted and @wear.session is not none
+  if not is_fitted { return }
   if @wear.is_miscount(status.reading()) { return @stop_for_rig_fault() }
 
   @fault_count = status.fault_count
