@@ -773,3 +773,80 @@ test "whatever fails in the worker, its disk or its calls, the results are true"
       """
   })
 }
+
+// The names and labels are given as they're written in JSON.
+fn plan_naming(designs: [(Str, Str)], year: Int) -> Text {
+  entries = designs.map(((name, label)) => {
+    "\{\"name\": \"{name}\", \"survivors_needed\": 1, \"specimens\": [\"{label}\"]}"
+  })
+
+  """
+    \{
+      "target_strokes": 300, "check_every_strokes": 100, "max_leak_ml_per_minute": 5,
+      "deadline": "{year}-01-01T00:00:00Z",
+      "rigs": [\{"name": "north", "url": "{peer_address("north")}"}],
+      "designs": [{entries.join(", ")}]
+    }
+    """
+}
+
+test "a design's name can't forge a line of the report" {
+  with_plan(() => {
+    write_file("trial/plan.json", plan_naming([(`Leather: passed\nNitrile`, "N1")], 2099))
+    printed = run_command("report trial")
+    expect printed.exit_code == 0 and printed.stdout == """
+      Target: 300 strokes
+
+      Leather: passed�Nitrile: undecided (0 of 1 survived, 1 needed)
+        N1  -  waiting for a rig
+
+      """
+  })
+}
+
+test "each control character in a design's name is replaced, and its letters are kept" {
+  designs: [(Str, Str)] = [
+    (`Leather\u001b[2K`, "L1"),
+    (`Nitrile\r\n70\tShore`, "N1"),
+    ("Cuir tanné 革", "C1"),
+  ]
+  with_plan(() => {
+    write_file("trial/plan.json", plan_naming(designs, 2020))
+    stopped = run_command("run trial")
+    expect stopped.exit_code == 3 and stopped.stdout == """
+      Target: 300 strokes
+
+      Leather�[2K: inconclusive (0 of 1 survived, 1 needed)
+        L1  -  not started by the deadline
+
+      Nitrile��70�Shore: inconclusive (0 of 1 survived, 1 needed)
+        N1  -  not started by the deadline
+
+      Cuir tanné 革: inconclusive (0 of 1 survived, 1 needed)
+        C1  -  not started by the deadline
+
+      """
+    expect saved_trial().designs[1].name == "Nitrile\r\n70\tShore"
+  })
+}
+
+const saved_with_odd_name: [u8] = embed "odd_name.json"
+
+test "a design's name is compared as it was written, and not as it's shown" {
+  with_plan(() => {
+    write_file("trial/saved/trial.json", saved_with_odd_name)
+    write_file("trial/plan.json", plan_naming([(`Leather\nA`, "L1")], 2099))
+    printed = run_command("report trial")
+    expect printed.exit_code == 0 and printed.stdout == """
+      Target: 300 strokes
+
+      Leather�A: undecided (0 of 1 survived, 1 needed)
+        L1  north  running: 50 confirmed strokes, not checked
+
+      """
+
+    write_file("trial/plan.json", plan_naming([(`Leather\tA`, "L1")], 2099))
+    refused = run_command("report trial")
+    expect refused.exit_code == 2 and refused.stdout == "" and refused.stderr.contains("designs")
+  })
+}
