@@ -154,3 +154,39 @@ test "a specimen is running exactly when its rig's latest reading shows it" (
     }
   }
 }
+
+// Each design has a name and its specimens' labels. The rig is given the first specimen.
+fn report_of(designs: [(Text, List<Text>)], rig: Str) -> Text {
+  rules = Rules { target_strokes: 300, check_every_strokes: 100, max_leak_ml_per_minute: 5 }
+  var results = Trial.new(rules, designs.map(((name, labels)) => Design {
+    name,
+    survivors_needed: 1,
+    specimens: labels.map(label => Specimen.new(label)),
+  }))
+
+  _ = results.step(Lab.new([rig], []).status(rig), 100)
+  text(results, false)
+}
+
+test "whatever the names, there's one heading for each design and one line for each specimen" (
+  designs: List<(Text, List<Text>)>,
+  rig: Text,
+) {
+  report = report_of(designs, rig)
+  expect report.chars.all(each => each == '\n' or not each.is_unsafe_to_print())
+
+  // Each heading follows a blank line.
+  sections = report.trim_suffix("\n").split_text("\n\n").list()
+  expect sections.size == 1 + designs.size
+  for index, (_, labels) in designs { expect sections[1 + index].lines().size == 1 + labels.size }
+}
+
+test "every character is shown in a design's name as it is in a label" {
+  // This range has all the control characters, line separators and direction marks.
+  for code in 0..0x2100 {
+    name = "<{Char.of(u32(code)) else panic("no such character")}>"
+    [_, _, heading, row] = report_of([(name, [name])], "north").lines() else panic("a forged line")
+    shown = row.trim_prefix("  ").trim_suffix("  north  to be fitted")
+    expect heading == "{shown}: undecided (0 of 1 survived, 1 needed)"
+  }
+}
