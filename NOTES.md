@@ -20,6 +20,7 @@ SPEC.md is a brief, so these were decided here. The owner may want them otherwis
 7. A rig holds at most one specimen of the designs that are undecided.
 8. No stroke or leak check is counted from a status that doesn't give the rig's count of faults.
 9. The report never calls a specimen running when its rig's latest reading showed that it isn't fitted.
+10. Whatever the names in the plan, the report has one heading line for each design and one line for each specimen.
 
 ## Other rules
 - A rig that doesn't answer is taken to have lost power. Its specimen waits for it until the deadline, or until the rig is retired, which counts as a rig fault.
@@ -39,4 +40,5 @@ SPEC.md is a brief, so these were decided here. The owner may want them otherwis
 - A specimen that has reached the target but has had no last check by the deadline isn't a survivor.
 - The deadline changes nothing that's saved, so a later deadline resumes the designs that it stopped.
 - When a rig has had two designs equally often, it takes the one with fewer specimens started, and then the earlier in the plan. A design's specimens go in the plan's order.
+- The report shows a design's name, a label and a rig's name alike. Each control character, line separator or direction override becomes one "�", and the invisible marks U+200E, U+200F and U+061C are left out. Names are still accepted, saved and compared as they were written.
 - If the trial can't be loaded or saved, the worker stops the rigs and exits. Only one worker can run a trial at a time, and one that's refused leaves the rigs alone.

@@ -81,6 +81,7 @@ The proofs cover one reading or one call at a time, and the calls that return. T
 ## What's only tested
 - That a save survives a power cut and reads back the same, and that the rigs' tasks, and two workers, don't overwrite each other's changes.
 - Reading the plan, the HTTP calls to rigs, refusing a status that has no `fault_count`, and the wording and numbers in the report and the log.
+- That no name in the plan can add a line to the report, or send a control character to the terminal.
 - All that concerns time: that trials reach an end, whether a report says that the deadline has come, the poll interval, that a rig leaves a decided design at once, and stopping at the deadline, at a signal or when a save fails.
 
 The tests compare results with fake rigs that know each seal's real life, under power cuts, kills, disk failures, and lost or late calls. Some of those rigs take several polls to fit a specimen or finish a check, and power cuts and verdicts come in between. It hasn't been run on real rigs.

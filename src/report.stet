@@ -56,7 +56,10 @@ fn section(tried: Design, rules: Rules, is_past_deadline: Bool) -> Text {
     tried.specimens.map(seal => ["  {seal.label}", seal.rig else "-", outcome(seal, rules, reason)])
   verdict = tried.verdict(rules, is_past_deadline).name
   tally = "{tried.survivors()} of {tried.specimens.size} survived, {tried.survivors_needed} needed"
-  "{tried.name}: {verdict} ({tally})\n{unicode.format_table(rows, [])}"
+
+  // The heading is a table of one cell, so that its name is made safe to print just as a label is.
+  heading: List<Text> = ["{tried.name}: {verdict} ({tally})"]
+  unicode.format_table([heading], []) + unicode.format_table(rows, [])
 }
 
 pub fn text(results: Trial, is_past_deadline: Bool) -> Text {
