@@ -7,7 +7,6 @@ SPEC.md is a brief, so these were decided here. The owner may want them otherwis
 - **May a specimen carry on after a rig fault?** No, since the fault may have damaged it. It's neither a survivor nor a failure, so a design can be dropped without having failed. Its verdict is then "inconclusive".
 - **What does "evenly" mean when specimens last different times?** A free rig takes the design that it has had least often. No rig is left idle for the sake of an even spread.
 - **Should a specimen that was never seen fitted leave a rig that has gone silent?** No, since a person may have fitted it. So one dead rig can hold up a verdict until the deadline while the others stand idle, unless it's retired. A time limit could move the specimen instead.
-- **Should a fitting be called off when its design gets a verdict?** RIGS.md has no call for that. If the rig has no other work, it goes on waiting for a specimen that isn't needed.
 - **May a good design lose its pass to a power cut?** Yes. Lost strokes are pumped again, so a seal that only just outlasts the target may leak before it's confirmed there, and leave its design inconclusive. A smaller `strokes_ahead` makes that rarer.
 
 ## Rules that must always hold
@@ -33,7 +32,8 @@ SPEC.md is a brief, so these were decided here. The owner may want them otherwis
 - A status becomes a reading when it's saved. One that arrives just as the worker is stopped may be dropped, and the rig is then read afresh by the next run.
 - In a trial that was saved before removals were recorded, a specimen that's out is "running" until its rig is next read.
 - A leak check counts only if it's due, was made at the rig's present count, and the pump is still at rest.
-- A verdict can't recall an order that's already on its way, so a rig may make a few more strokes, or a person may fit a specimen that's no longer needed. Nothing more is counted for that design.
+- A fitting that's still waiting for a person is called off by the rig's next order: /stop, or a /fit for another specimen. So a verdict calls off its design's fittings, and stopping the worker calls off them all until the next run.
+- A verdict can't recall an order that's already on its way, so a rig may make a few more strokes, or a person may fit a specimen just before it's called off. Nothing more is counted for that design.
 - A rig that answers under another name is treated as silent.
 - Strokes that a reset lost are pumped again. So such a specimen gets one extra check, at the last count that can't be past the target.
 - A seal that leaks perhaps past the target is no survivor, but doesn't help to call its design failed.

@@ -25,3 +25,5 @@ The rig answers at once with any 2xx status, and then does the work. It refuses 
 | POST /pump | `session`, `stop_at` | Pumps until `strokes` is `stop_at`, and never beyond |
 | POST /check | `session` | Measures the leak with the pump at rest |
 | POST /stop | none | Stops the pump, and keeps its session and count |
+
+A /stop, or a /fit for another specimen, withdraws a fitting that's still waiting for a person.

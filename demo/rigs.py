@@ -41,7 +41,7 @@ class Rig:
         self.job, self.job_ends = None, None
 
     def begin(self, verb, label):
-        # A repeated order doesn't restart the job.
+        # A repeated order doesn't restart the job, and a different one takes its place.
         if self.job != (verb, label):
             self.job, self.job_ends = (verb, label), time.monotonic() + JOB_SECONDS
 
@@ -82,6 +82,8 @@ class Rig:
     def obey(self, verb, order):
         if verb == "stop":
             self.stop_at = 0
+            if self.job and self.job[0] == "fit":
+                self.job = None
         elif order["session"] != self.session:
             return 409
         elif verb == "fit" and order["specimen"] != self.specimen:
@@ -126,6 +128,7 @@ class Server(ThreadingHTTPServer):
     request_queue_size = 128
 
 
-server = Server(("127.0.0.1", int(sys.argv[1]) if sys.argv[1:] else 8470), Handler)
-threading.Thread(target=server.serve_forever, daemon=True).start()
-time.sleep(300)
+if __name__ == "__main__":
+    server = Server(("127.0.0.1", int(sys.argv[1]) if sys.argv[1:] else 8470), Handler)
+    threading.Thread(target=server.serve_forever, daemon=True).start()
+    time.sleep(300)

@@ -54,6 +54,11 @@ pub fn Lab.obey(edit self, name: Str, session: Str, order: Order) -> Bool {
   edit rig = @rigs[name]
   if order is not :stop and (session != "{rig.session}" or rig.fault is not none) { return false }
 
+  // A fitting that's still waiting is withdrawn by a stop, or by a fit for another specimen.
+  if rig.job is some(:fit(label)) and order is :stop | :fit(_) and order != :fit(label) {
+    rig.job = none
+  }
+
   match order {
     :stop => rig.stop_at = 0
     :fit(label) => if rig.fitted != label {

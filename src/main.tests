@@ -505,6 +505,25 @@ test "the log asks for a specimen that has been taken out to be fitted again" {
   })
 }
 
+fn waiting_fittings() -> Size {
+  Peers.world.rigs.count((_, each) => each.job is some(:fit(_)))
+}
+
+test "Ctrl-C calls off the fittings that are waiting, and the next run asks for them again" {
+  with_plan(() => {
+    Peers.slow_down()
+    first = start_command("run trial")
+    wait(5s)
+    expect waiting_fittings() == 2
+    first.signal(:int)
+    expect first.wait_for_exit(1s) == 130 and waiting_fittings() == 0
+
+    _ = start_command("run trial")
+    wait(5s)
+    expect waiting_fittings() == 2
+  })
+}
+
 data FitOrder is json.Json { session: Text, specimen: Text }
 
 test "wherever a run starts, its log names each fitting that it asks for, once" {

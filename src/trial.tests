@@ -165,6 +165,20 @@ test "a verdict during a fitting or a check frees the rig, and leaves its specim
   expect trial.designs[0] == dropped and rigs.seals["A2"].strokes == strokes
 }
 
+test "a verdict calls off a fitting, even if the rig has no other work" {
+  var trial = trial_of(["A"], 3), rigs = slow_rigs()
+
+  // A third rig, which is served by hand, has A1.
+  expect trial.step(empty("east"), 100) == :fit("A1")
+  serve_both(edit trial, edit rigs)
+  expect rigs.rigs.all((_, each) => each.job is some(:fit(_)))
+  _ = trial.finish("east", "A1", 9)
+
+  serve_both(edit trial, edit rigs)
+  rigs.pump(99)
+  expect rigs.rigs.all((_, each) => each.job is none and each.fitted is none)
+}
+
 // The most strokes that it can have had once its orders are carried out.
 fn allowed_for(seal: Specimen) -> Int { seal.wear.at_most() + seal.wear.ordered - seal.wear.seen }
 
