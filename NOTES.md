@@ -1,13 +1,7 @@
 # Notes
 
 ## Open questions
-SPEC.md is a brief, so these were decided here. The owner may want them otherwise.
-
-- **How does the worker talk to a rig?** No hardware is named. Each rig is taken to have a small controller that speaks HTTP, counts strokes, stops at a count that it's given, and measures leaks. RIGS.md has the details.
-- **May a specimen carry on after a rig fault?** No, since the fault may have damaged it. It's neither a survivor nor a failure, so a design can be dropped without having failed. Its verdict is then "inconclusive".
-- **What does "evenly" mean when specimens last different times?** A free rig takes the design that it has had least often. No rig is left idle for the sake of an even spread.
-- **Should a specimen that was never seen fitted leave a rig that has gone silent?** No, since a person may have fitted it. So one dead rig can hold up a verdict until the deadline while the others stand idle, unless it's retired. A time limit could move the specimen instead.
-- **May a good design lose its pass to a power cut?** Yes. Lost strokes are pumped again, so a seal that only just outlasts the target may leak before it's confirmed there, and leave its design inconclusive. A smaller `strokes_ahead` makes that rarer.
+None.
 
 ## Rules that must always hold
 1. A specimen that was stopped by a rig fault or the deadline is never counted as a failed seal.
@@ -22,10 +16,13 @@ SPEC.md is a brief, so these were decided here. The owner may want them otherwis
 10. Whatever the names in the plan, the report has one heading line for each design and one line for each specimen.
 
 ## Other rules
-- A rig that doesn't answer is taken to have lost power. Its specimen waits for it until the deadline, or until the rig is retired, which counts as a rig fault.
+- Each rig has a small controller that speaks HTTP, as RIGS.md describes.
+- To spread specimens evenly, a free rig takes the design that it has had least often. No rig is left idle for the sake of an even spread.
+- A specimen doesn't carry on after a rig fault, since the fault may have damaged it. It's neither a survivor nor a failure, so a design can be dropped without having failed. Its verdict is then "inconclusive".
+- A rig that doesn't answer is taken to have lost power. Its specimen stays with it until it answers or is retired, even if the specimen was never seen fitted, since a person may have fitted it. Retiring counts as a rig fault.
 - A rig that holds a specimen of an undecided design can't be taken out of the plan or renamed. A retired rig is never called.
 - A counter that runs backward or passes its order within one session is a rig fault. That rig gets no more work until it begins a new session.
-- Any change in a rig's `fault_count` since its specimen was seen fitted is a rig fault, even if the rig is now healthy.
+- Any change in a rig's `fault_count` since its specimen was seen fitted is a rig fault, even if the rig is now healthy. A trial that was saved while the count was optional has 0 for a rig that gave none, and keeps the strokes that it counted there.
 - A specimen that hadn't been seen fitted when its rig had a fault goes back to wait for any rig.
 - A rig that reports the wrong specimen, or none, is asked for the right one again. Nothing is counted meanwhile.
 - A specimen that had been seen fitted is "to be refitted" from a reading in which its healthy rig holds another or none, until one that shows it fitted again. That holds while the worker is off. A rig fault, a verdict or the deadline has its usual wording instead.
@@ -36,6 +33,7 @@ SPEC.md is a brief, so these were decided here. The owner may want them otherwis
 - A verdict can't recall an order that's already on its way, so a rig may make a few more strokes, or a person may fit a specimen just before it's called off. Nothing more is counted for that design.
 - A rig that answers under another name is treated as silent.
 - Strokes that a reset lost are pumped again. So such a specimen gets one extra check, at the last count that can't be past the target.
+- A good design may be left inconclusive by strokes that were pumped again, since a seal that only just outlasts the target may leak before it's confirmed there. A smaller `strokes_ahead` makes that rarer.
 - A seal that leaks perhaps past the target is no survivor, but doesn't help to call its design failed.
 - A specimen that has reached the target but has had no last check by the deadline isn't a survivor.
 - The deadline changes nothing that's saved, so a later deadline resumes the designs that it stopped.

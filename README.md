@@ -51,6 +51,8 @@ The first four are fixed once the trial has begun. To change the others, edit th
 
 A rig's status has to give its `fault_count`, or a breakdown could pass for a power cut. Nothing is counted from a status without it. That rig is treated as silent, the log says so once, and the others carry on. It's used as usual once it gives the count.
 
+A specimen stays with a silent rig until the rig answers or is retired, so one dead rig can hold up a verdict. Retiring the rig frees it: add `"is_retired": true` and restart the worker. A specimen that was never seen fitted then waits for another rig, and one that was is stopped as by a rig fault.
+
 ## What's proved
 **Each reading of a rig.** These hold for `Trial.step`, which the worker calls, from any state of the trial. The rules are spelled out in [evidence.stet](src/evidence.stet) and [allocation.stet](src/allocation.stet).
 - A specimen is marked as failed only by a leak over the limit, measured at its present count with the pump at rest, on a rig that shows no fault. Neither a reported fault nor retiring a rig adds to any design's failures.

@@ -412,6 +412,27 @@ test "a silent rig holds up no other, and retiring it lets the trial end" {
   })
 }
 
+test "a specimen stays with a rig that went silent before its fitting, until that's retired" {
+  with_plan(() => {
+    write_file("trial/plan.json", one_seal_plan(["north", "south"]))
+    Peers.slow_down()
+    set_peer("south", :down)
+    first = start_command("run trial")
+    wait(5s)
+    set_peer("north", :down)
+    set_peer("south", :ok)
+    wait(10m)
+    expect reported_l1() == "to be fitted" and Peers.world.rigs["south"].fitted is none
+    first.signal(:term)
+    expect first.wait_for_exit(10s) == 143
+
+    retired = one_seal_plan(["north", "south"])
+      .replace(`"name": "north"`, `"name": "north", "is_retired": true`)
+    write_file("trial/plan.json", retired)
+    expect run_command("run trial").stdout.contains("L1  south  failed between 100 and 200 strokes")
+  })
+}
+
 test "a retired rig is never called, even if it would answer" {
   with_plan(() => {
     edit_plan(`"name": "north"`, `"name": "north", "is_retired": true`)
