@@ -59,7 +59,7 @@ A specimen stays with a silent rig until the rig answers or is retired, so one d
 - A specimen survives only by passing such a check with at least the target in confirmed strokes. The result of a check that's due is never ignored.
 - Strokes are confirmed exactly when they were ordered, and then read in the same counter session from a rig that holds the specimen and shows no fault. A reset confirms none.
 - A specimen that has been seen fitted is put down to a rig fault exactly when its rig shows one, miscounts it or is retired. A rig shows a fault by reporting it, or by a change in its `fault_count` since then.
-- A specimen that has been seen fitted, and that goes on, is marked as taken out exactly when the reading doesn't show it. The words for a marked specimen never begin with "running", and those for an unmarked one never begin with "to be refitted". That the report prints those words is only tested.
+- If the rig's own specimen has been seen fitted and isn't finished, it's marked as taken out exactly when the reading doesn't show it. The words for a marked specimen never begin with "running", and those for an unmarked one never begin with "to be refitted". That the report prints those words is only tested.
 - A reading changes only that rig's specimen and the one that it's given next, and never a design that has passed or been dropped. A rig holds at most one specimen of the undecided designs.
 - An order to fit, pump or check is for that specimen. A pump order is recorded, and goes no further than `strokes_ahead`, the next check or the target.
 - Only a healthy rig is given a specimen, and it's told to stand idle only if no undecided design has one waiting. It gets a design that it has had least often.
