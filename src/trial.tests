@@ -219,6 +219,17 @@ test "whatever happens to the rigs, the results are true to the seals" (
   job_time: JobTime,
   events: List<Event>,
 ) {
+  expect_true_results(lives, job_time, events)
+}
+
+test "a late order does no harm on a rig that a withdrawn fitting left empty" {
+  expect_true_results([0; 6], 2, [
+    :work(2), :unseen_breakdown(:north), :work(1), :work(2), :held_order_arrives,
+    :order_is_held(:north), :unseen_breakdown(:south), :work(1), :held_order_arrives,
+  ])
+}
+
+fn expect_true_results(lives: [Life; 6], job_time: JobTime, events: List<Event>) {
   rules = Rules { target_strokes: 10, check_every_strokes: 4, max_leak_ml_per_minute: 5 }
   var trial = Trial.new(rules, trial_of(["A", "B"], 2).designs)
   labels: [Str] = ["A1", "A2", "A3", "B1", "B2", "B3"]

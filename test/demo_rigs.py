@@ -29,3 +29,9 @@ assert status_after(rig, ("fit", "L1"), ("fit", "N1"))["specimen"] == "N1"
 # A fitting that was withdrawn can be asked for again, and a stop withdraws nothing else.
 assert status_after(rig, ("fit", "L1"))["specimen"] == "L1"
 assert status_after(rig, ("check", None), ("stop", None))["check"] is not None
+
+# A withdrawn fitting leaves the rig empty in the same session, where an earlier order may reach it.
+emptied = status_after(rig, ("fit", "N1"), ("stop", None))
+for verb in ["pump", "check"]:
+    assert rig.obey(verb, {"session": rig.session, "stop_at": 100}) == 409
+assert emptied["specimen"] is None and status_after(rig) == emptied
