@@ -26,4 +26,4 @@ The rig answers at once with any 2xx status, and then does the work. It refuses 
 | POST /check | `session` | Measures the leak with the pump at rest |
 | POST /stop | none | Stops the pump, and keeps its session and count |
 
-A /stop, or a /fit for another specimen, withdraws a fitting that's still waiting for a person.
+A /stop, or a /fit for another specimen, withdraws a fitting that's still waiting for a person. That may leave the rig empty, and it then refuses a /pump or /check that arrives late, with 409.

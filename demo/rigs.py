@@ -90,6 +90,8 @@ class Rig:
             self.specimen, self.stop_at = None, 0
             seals.setdefault(order["specimen"], new_seal(order["specimen"]))
             self.begin("fit", order["specimen"])
+        elif self.specimen is None:
+            return 409
         elif verb == "pump":
             self.stop_at = order["stop_at"]
         elif verb == "check" and self.strokes >= self.stop_at:

@@ -13,6 +13,7 @@ pub data Rig {
   count: Int = 0,
   stop_at: Int = 0,
   fitted: Text? = none,
+  was_emptied: Bool = false,  // its specimen came out during this session
   check: Check? = none,
   fault: Text? = none,
   fault_count: u32 = 0,
@@ -54,6 +55,10 @@ pub fn Lab.obey(edit self, name: Str, session: Str, order: Order) -> Bool {
   edit rig = @rigs[name]
   if order is not :stop and (session != "{rig.session}" or rig.fault is not none) { return false }
 
+  // Such an order may just be late. In a session that began empty it's the worker's bug, and
+  // panics.
+  if rig.was_emptied and order is :pump(_) | :check { return false }
+
   // A fitting that's still waiting is withdrawn by a stop, or by a fit for another specimen.
   if rig.job is some(:fit(label)) and order is :stop | :fit(_) and order != :fit(label) {
     rig.job = none
@@ -93,7 +98,11 @@ fn Lab.work_on_job(edit self, name: Str, time: Int) {
   rig.job_time_left -= time
 
   // The old specimen comes out some time before the new one is confirmed.
-  if job is :fit(_) and rig.job_time_left * 2 <= @job_time { rig.fitted = none }
+  if job is :fit(_) and rig.job_time_left * 2 <= @job_time and rig.fitted is not none {
+    rig.fitted = none
+    rig.was_emptied = true
+  }
+
   if rig.job_time_left > 0 { return }
 
   rig.job = none

@@ -224,8 +224,15 @@ test "whatever happens to the rigs, the results are true to the seals" (
 
 test "a late order does no harm on a rig that a withdrawn fitting left empty" {
   expect_true_results([0; 6], 2, [
-    :work(2), :unseen_breakdown(:north), :work(1), :work(2), :held_order_arrives,
-    :order_is_held(:north), :unseen_breakdown(:south), :work(1), :held_order_arrives,
+    :work(2),
+    :unseen_breakdown(:north),
+    :work(1),
+    :work(2),
+    :held_order_arrives,
+    :order_is_held(:north),
+    :unseen_breakdown(:south),
+    :work(1),
+    :held_order_arrives,
   ])
 }
 
