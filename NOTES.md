@@ -6,21 +6,25 @@ None.
 ## Rules that must always hold
 1. A specimen that was stopped by a rig fault or the deadline is never counted as a failed seal.
 2. Only confirmed strokes count toward survival, even when a counter resets.
-3. A design is dropped only when its remaining specimens can't supply enough survivors, and passes only when it has them.
+3. A design is dropped only when its remaining specimens can't supply enough survivors, and passes only when it has them. An unused spare isn't a remaining specimen.
 4. Each failure really happened within the range of strokes that the report gives.
 5. No rig is given more work on a design that has its verdict, and no healthy rig is idle while a specimen is waiting.
 6. A power cut, of a rig or of the worker, loses no result and counts no stroke twice.
 7. A rig holds at most one specimen of the designs that are undecided.
 8. No stroke or leak check is counted from a status that doesn't give the rig's count of faults.
 9. The report never calls a specimen running when its rig's latest reading showed that it isn't fitted.
-10. Whatever the names in the plan, the report has one heading line for each design and one line for each specimen.
+10. Whatever the names in the plan, the report has one heading line for each design and one line for each specimen and spare.
+11. Spares give a design no extra chances: its survivors, leaks and unfinished specimens together never outnumber its places.
+12. No design gets dropped while it has both an empty place and an unused spare.
+13. Spoiling never erases a leak, and never counts as one.
+14. A design that has passed or been dropped stays so, whatever is added to `spares` or `spoiled`.
 
 ## Other rules
 - Each rig has a small controller that speaks HTTP, as RIGS.md describes.
 - To spread specimens evenly, a free rig takes the design that it has had least often. No rig is left idle for the sake of an even spread.
-- A specimen doesn't carry on after a rig fault, since the fault may have damaged it. It's neither a survivor nor a failure, so a design can be dropped without having failed. Its verdict is then "inconclusive".
+- A specimen doesn't carry on after a rig fault, since the fault may have damaged it. It's neither a survivor nor a failure, so a design with no spare left can be dropped without having failed. Its verdict is then "inconclusive".
 - A rig that doesn't answer is taken to have lost power. Its specimen stays with it until it answers or is retired, even if the specimen was never seen fitted, since a person may have fitted it. Retiring counts as a rig fault.
-- A rig that holds a specimen of an undecided design can't be taken out of the plan or renamed. A retired rig is never called.
+- A rig that holds a specimen of an undecided design can't be taken out of the plan or renamed, even by the edit that spoils that specimen. It can once `run` has applied that edit. A retired rig is never called.
 - A counter that runs backward or passes its order within one session is a rig fault. That rig gets no more work until it begins a new session.
 - Any change in a rig's `fault_count` since its specimen was seen fitted is a rig fault, even if the rig is now healthy. A trial that was saved while the count was optional has 0 for a rig that gave none, and keeps the strokes that it counted there.
 - A specimen that hadn't been seen fitted when its rig had a fault goes back to wait for any rig.
@@ -36,7 +40,12 @@ None.
 - A good design may be left inconclusive by strokes that were pumped again, since a seal that only just outlasts the target may leak before it's confirmed there. A smaller `strokes_ahead` makes that rarer.
 - A seal that leaks perhaps past the target is no survivor, but doesn't help to call its design failed.
 - A specimen that has reached the target but has had no last check by the deadline isn't a survivor.
-- The deadline changes nothing that's saved, so a later deadline resumes the designs that it stopped.
-- When a rig has had two designs equally often, it takes the one with fewer specimens started, and then the earlier in the plan. A design's specimens go in the plan's order.
+- The deadline changes nothing that's saved, so a later deadline resumes the designs that it stopped. Edits to `spares` and `spoiled` apply to those designs even past the deadline.
+- When a rig has had two designs equally often, it takes the one with fewer specimens started, and then the earlier in the plan. A design's waiting specimens go in the plan's order, with the spares that have taken a place last.
+- A specimen that's stopped by a rig fault or spoiled is lost, and its design's first unused spare takes its place in the same save. No other seal is replaced.
+- When `run` starts, each undecided design has its unfinished seals in `spoiled` spoiled for good, and then its empty places filled in the report's order. Retired rigs then give up their specimens, one at a time in the plan's order of rigs.
+- Nothing more is read of a spoiled seal, so a leak that its rig had measured but the worker hadn't saved doesn't count.
+- A label may be in `spoiled` twice. The log has a line for each seal when it's spoiled, and none for an entry that changes nothing.
+- A new spare is fixed once `run` has saved it, even in a design that has its verdict. Until then it can be removed, renamed or reordered.
 - The report shows a design's name, a label and a rig's name alike. Each control character, line separator or direction override becomes one "�", and the invisible marks U+200E, U+200F and U+061C are left out. Names are still accepted, saved and compared as they were written.
 - If the trial can't be loaded or saved, the worker stops the rigs and exits. Only one worker can run a trial at a time, and one that's refused leaves the rigs alone.
