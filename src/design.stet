@@ -5,10 +5,14 @@ import ./truth
 
 pub type Needed = Size where it >= 1
 
+// `specimens` has the plan's specimens, and then its spares.
 pub data Design is Json { name: Text, survivors_needed: Needed, specimens: List<Specimen> }
 
 // An `inconclusive` design can't pass, but its seals' own failures weren't enough to show that.
 pub type Verdict = undecided | passed | failed | inconclusive
+
+// It has as many places as the plan gives it specimens.
+pub fn Design.places(self) -> Size { @specimens.count(each => each.has_place) }
 
 pub fn Design.survivors(self) -> Size { @specimens.count(each => each.state is :survived) }
 
@@ -25,19 +29,19 @@ pub fn Design.verdict(self, rules: Rules, is_past_deadline: Bool) -> Verdict {
   // Before the deadline, it's dropped exactly when its remaining specimens couldn't save it.
   claim if not is_past_deadline {
     (result is :failed | :inconclusive)
-      == (@specimens.count(each => each.state is not :leaked | :rig_fault) < @survivors_needed)
+      == (@specimens.count(each => each.state is :waiting | :on_rig | :survived)
+        < @survivors_needed)
   }
 
   // It's called failed only if it would have fallen short with perfect rigs and endless time.
   claim if result is :failed {
-    @specimens.count(each => each.state is not :leaked) < @survivors_needed
+    @places() - @specimens.count(each => each.state is :leaked) < @survivors_needed
   }
 
   // It's called failed exactly when too many have leaked that can't have been past the target.
   claim (result is :failed)
-    == (@specimens.count(each => {
-      each.state is not :leaked
-        or each.wear.confirmed + each.wear.unconfirmed > rules.target_strokes
+    == (@places() - @specimens.count(each => {
+      each.state is :leaked and each.wear.confirmed + each.wear.unconfirmed <= rules.target_strokes
     }) < @survivors_needed)
 
   claim (result is :undecided) == (@is_undecided() and not is_past_deadline)
@@ -47,7 +51,7 @@ pub fn Design.verdict(self, rules: Rules, is_past_deadline: Bool) -> Verdict {
     return if is_past_deadline { :inconclusive } else { :undecided }
   }
 
-  not_ruled_out = @specimens.count(each => not each.surely_missed_target(rules))
+  not_ruled_out = @places() - @specimens.count(each => each.surely_missed_target(rules))
   if not_ruled_out < @survivors_needed { :failed } else { :inconclusive }
 }
 

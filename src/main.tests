@@ -137,17 +137,22 @@ test "before the trial starts, every specimen is waiting" {
   })
 }
 
-table Mistake       | from: Str               | to: Str                     | message: Str {
-  no_target         | `"target_strokes": 300` | `"target_strokes": 0`       | "target_strokes"
-  misspelled        | `"deadline"`            | `"dedline"`                 | "deadline"
-  too_few_specimens | `["L1", "L2", "L3"]`    | `["L1"]`                    | "more survivors than it has specimens"
-  nothing_needed    | `"survivors_needed": 2` | `"survivors_needed": 0`     | "survivors_needed"
-  same_label        | `"N2"`                  | `"L2"`                      | "two specimens have the same label"
-  same_design       | `"Nitrile"`             | `"Leather"`                 | "two designs have the same name"
-  same_rig          | `"name": "south"`       | `"name": "north"`           | "two rigs have the same name"
-  blank_label       | `"N2"`                  | `" "`                       | "can't be blank"
-  bad_url           | "http://"               | "ftp://"                    | "rig north needs an http or https URL"
-  no_pause          | `"rigs"`                | `"poll_seconds": 0, "rigs"` | "has to be above 0"
+table Mistake       | from: Str               | to: Str                         | message: Str {
+  no_target         | `"target_strokes": 300` | `"target_strokes": 0`           | "target_strokes"
+  misspelled        | `"deadline"`            | `"dedline"`                     | "deadline"
+  too_few_specimens | `["L1", "L2", "L3"]`    | `["L1"]`                        | "more survivors than it has specimens"
+  nothing_needed    | `"survivors_needed": 2` | `"survivors_needed": 0`         | "survivors_needed"
+  same_label        | `"N2"`                  | `"L2"`                          | "two specimens have the same label"
+  same_design       | `"Nitrile"`             | `"Leather"`                     | "two designs have the same name"
+  same_rig          | `"name": "south"`       | `"name": "north"`               | "two rigs have the same name"
+  blank_label       | `"N2"`                  | `" "`                           | "can't be blank"
+  bad_url           | "http://"               | "ftp://"                        | "rig north needs an http or https URL"
+  blank_spare       | `"L3"]`                 | `"L3"], "spares": [" "]`        | "can't be blank"
+  same_spare        | `"L3"]`                 | `"L3"], "spares": ["S1", "S1"]` | "spares have the same label"
+  shared_spare      | `3"]`                   | `3"], "spares": ["S1"]`         | "spares have the same label"
+  spare_in_use      | `"L3"]`                 | `"L3"], "spares": ["N1"]`       | "spares have the same label"
+  needs_spares      | `"L1", `                | `"L1"], "spares": [`            | "more survivors than it has specimens"
+  no_pause          | `"rigs"`                | `"poll_seconds": 0, "rigs"`     | "has to be above 0"
 }
 
 test "a mistake in the plan is named" {
@@ -888,5 +893,64 @@ test "a design's name is compared as it was written, and not as it's shown" {
     write_file("trial/plan.json", plan_naming([(`Leather\tA`, "L1")], 2099))
     refused = run_command("report trial")
     expect refused.exit_code == 2 and refused.stdout == "" and refused.stderr.contains("designs")
+  })
+}
+
+// Leather needs both L1 and L2 to survive, and north is the only rig.
+fn plan_with(spares: List<Text>, year: Int = 2127) -> Text {
+  lists = "\"spares\": {json.encode(spares)}"
+  one_seal_plan(["north"])
+    .replace(`1, "specimens": ["L1"]`, `2, "specimens": ["L1", "L2"], ` + lists)
+    .replace("2027-", "{year}-")
+}
+
+test "spares can be added at the end, and a report shows them without saving them" {
+  with_plan(() => {
+    write_file("trial/plan.json", plan_with(["S1"], year: 2020))
+    expect run_command("run trial").exit_code == 3
+    before = saved_trial()
+
+    write_file("trial/plan.json", plan_with(["S1", "S2"]))
+    expect run_command("report trial").stdout == """
+      Target: 300 strokes
+
+      Leather: undecided (0 of 2 survived, 2 needed)
+        L1  -  waiting for a rig
+        L2  -  waiting for a rig
+        S1  -  unused spare
+        S2  -  unused spare
+
+      """
+    expect saved_trial() == before
+  })
+}
+
+test "spares can't be removed, renamed or reordered once a run has had them" {
+  edits: List<List<Text>> = [[], ["S1"], ["S2"], ["S1", "S3"], ["S2", "S1"], ["S0", "S1", "S2"]]
+  with_plan(() => {
+    for begun in [plan_with(["S1"], year: 2020), plan_with(["S1", "S2"], year: 2020)] {
+      write_file("trial/plan.json", begun)
+      expect run_command("run trial").exit_code == 3
+    }
+
+    before = saved_trial()
+    for spares in edits {
+      write_file("trial/plan.json", plan_with(spares))
+      for command in ["run trial", "report trial"] {
+        refused = run_command(command)
+        expect refused.exit_code == 2 and refused.stdout == "" and saved_trial() == before
+        expect refused.stderr.contains("spares can't be removed")
+      }
+    }
+  })
+}
+
+test "a spare can't be made a specimen, which would add a place" {
+  with_plan(() => {
+    edit_plan(`"L2", "L3"]`, `"L2"], "spares": ["L3"]`)
+    expect run_command("run trial").exit_code == 0
+    write_file("trial/plan.json", usual_plan())
+    refused = run_command("run trial")
+    expect refused.exit_code == 2 and refused.stderr.contains("specimens can't change")
   })
 }

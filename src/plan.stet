@@ -12,8 +12,14 @@ pub type PollInterval = time.Seconds where it > 0s, "has to be above 0"
 
 pub data RigPlan is Json { name: Name, url: system.Setting, is_retired: Bool = false }
 
-pub data DesignPlan is Json { name: Name, survivors_needed: Needed, specimens: List<Name> }
-  where survivors_needed <= specimens.size, "needs more survivors than it has specimens"
+pub data DesignPlan is Json {
+  name: Name,
+  survivors_needed: Needed,
+  specimens: List<Name>,
+  spares: List<Name> = [],
+} where survivors_needed <= specimens.size, "needs more survivors than it has specimens"
+
+fn DesignPlan.labels(self) -> List<Name> { @specimens + @spares }
 
 pub data Plan is Json {
   target_strokes: Strokes,
@@ -29,23 +35,28 @@ pub data Plan is Json {
     not designs.is_empty(), "needs at least one design",
     are_distinct(rigs.map(rig => rig.name)), "two rigs have the same name",
     are_distinct(designs.map(each => each.name)), "two designs have the same name",
-    are_distinct(designs.flat_map(each => each.specimens)), "two specimens have the same label"
+    are_distinct(designs.flat_map(each => each.specimens)), "two specimens have the same label",
+    are_distinct(designs.flat_map(each => each.labels())),
+    "two specimens or spares have the same label"
 
 fn are_distinct(names: [Name]) -> Bool { Set.of(names).size == names.size }
 
 pub fn Plan.is_past_deadline(self, now: Moment) -> Bool { now >= @deadline }
 
-// The trial has this plan's target, check interval, leak limit, designs and specimens.
+// The trial has this plan's target, check interval, leak limit, designs and specimens. It has the
+// plan's spares too, in order, though it may lack some at the end.
 pub spec fn Plan.describes(self, results: Trial) -> Bool {
   results.rules.target_strokes == @target_strokes
     and results.rules.check_every_strokes == @check_every_strokes
     and results.rules.max_leak_ml_per_minute == @max_leak_ml_per_minute
     and results.designs.size == @designs.size
     and every index, tried in results.designs {
+      labels = @designs[index].specimens + @designs[index].spares
       tried.name == @designs[index].name
         and tried.survivors_needed == @designs[index].survivors_needed
-        and tried.specimens.size == @designs[index].specimens.size
-        and every at, seal in tried.specimens { seal.label == @designs[index].specimens[at] }
+        and tried.places() == @designs[index].specimens.size
+        and tried.specimens.size <= labels.size
+        and every at, seal in tried.specimens { seal.label == labels[at] }
     }
 }
 
@@ -61,7 +72,8 @@ pub fn Plan.new_trial(self) -> Trial {
   Trial.new(rules, @designs.map(each => Design {
     name: each.name,
     survivors_needed: each.survivors_needed,
-    specimens: each.specimens.map(label => Specimen.new(label)),
+    specimens: each.specimens.map(label => Specimen.new(label))
+      + each.spares.map(label => Specimen.spare(label)),
   }))
 }
 
@@ -69,6 +81,7 @@ pub fn Plan.new_trial(self) -> Trial {
 pub table Mismatch | message: LogLine {
   rules            | "the target, the check interval and the leak limit can't change once a trial has begun"
   designs          | "the designs and their specimens can't change once a trial has begun"
+  spares           | "spares can't be removed, renamed or reordered once a trial has begun, only added at the end"
   rigs             | "a rig that holds a specimen can't leave the plan, but it can be retired"
 }
 
@@ -82,9 +95,28 @@ pub fn Plan.check_against(self, saved: Trial) {
   fresh = @new_trial()
   if saved.rules != fresh.rules { fail Mismatch.rules }
   if saved.designs.map(plan_of) != fresh.designs.map(plan_of) { fail Mismatch.designs }
+  for index, tried in saved.designs {
+    if not @designs[index].begins_with(tried.specimens) { fail Mismatch.spares }
+  }
+
   if not saved.busy_rigs().all(name => @rigs.any(rig => rig.name == name)) { fail Mismatch.rigs }
 }
 
 fn plan_of(tried: Design) -> (Text, Int, List<Text>) {
-  (tried.name, tried.survivors_needed, tried.specimens.map(each => each.label))
+  (tried.name, tried.survivors_needed, tried.specimens[..tried.places()].map(each => each.label))
+}
+
+fn DesignPlan.begins_with(self, seals: [Specimen]) -> Bool {
+  @labels().first_items(seals.size) == seals.map(each => each.label)
+}
+
+// Gives the trial the spares that have been added since it was saved. They stay unused for now.
+pub fn Plan.add_new_spares(self, edit results: Trial) {
+  proved require @describes(results)
+  claim @describes(results)
+
+  for index, planned in @designs {
+    known = results.designs[index].specimens.size - planned.specimens.size
+    results.add_spares(index, planned.spares[known..])
+  }
 }

@@ -27,6 +27,7 @@ fn outcome(seal: Specimen, rules: Rules, reason: Reason) -> Text {
       "failed between {range} strokes{doubt}"
     }
     :rig_fault => "stopped by a rig fault: {progress(seal)}"
+    :unused => "unused spare"
     :waiting | :on_rig => unfinished_outcome(seal, reason)
   }
 }
@@ -55,7 +56,7 @@ fn section(tried: Design, rules: Rules, is_past_deadline: Bool) -> Text {
   rows: List<List<Text>> =
     tried.specimens.map(seal => ["  {seal.label}", seal.rig else "-", outcome(seal, rules, reason)])
   verdict = tried.verdict(rules, is_past_deadline).name
-  tally = "{tried.survivors()} of {tried.specimens.size} survived, {tried.survivors_needed} needed"
+  tally = "{tried.survivors()} of {tried.places()} survived, {tried.survivors_needed} needed"
 
   // The heading is a table of one cell, so that its name is made safe to print just as a label is.
   heading: List<Text> = ["{tried.name}: {verdict} ({tally})"]

@@ -13,7 +13,8 @@ pub data Rules is Json {
   max_leak_ml_per_minute: u32,
 }
 
-pub type State = waiting | on_rig | survived | leaked | rig_fault
+// Only a spare can be `unused`.
+pub type State = waiting | on_rig | survived | leaked | rig_fault | unused
 
 pub State is Json
 
@@ -27,11 +28,15 @@ pub type Specimen {
   pub readonly fault_count: u32? = none,  // its rig's count of faults when it was seen fitted
   // It has been seen fitted, but its healthy rig last showed another specimen or none.
   pub readonly is_taken_out: Bool = false,
+  // Each of a design's places belongs to exactly one seal, so counting these counts the places.
+  pub readonly has_place: Bool = true,
 }
   claim 0 <= @sound_at <= @wear.confirmed
-  claim (@state is :waiting) == (@rig is none)
+  claim (@state is :waiting | :unused) == (@rig is none)
   claim if @wear.session is none { @fault_count is none }
   claim if @is_taken_out { @wear.session is not none }
+  claim if @state is :waiting | :on_rig | :survived | :leaked { @has_place }
+  claim if @state is :unused { not @has_place and @wear == Wear.new() }
 
 pub Specimen is Json
 
@@ -46,6 +51,10 @@ pub fn Specimen.new(label: Str) -> Specimen {
   }
 
   Specimen { label, wear: Wear.new() }
+}
+
+pub fn Specimen.spare(label: Str) -> Specimen {
+  Specimen { ..Specimen.new(label), state: :unused, has_place: false }
 }
 
 pub fn Specimen.is_on(self, rig: Str) -> Bool { @state is :on_rig and @rig == rig }

@@ -11,16 +11,17 @@ pub fn Store.new(trial_folder: Path) -> Store { Store { folder: "{trial_folder}/
 
 fn Store.file(self) -> Path { "{@folder}/trial.json" }
 
-// Returns the saved trial, or a new one if none has been saved.
+// Returns the saved trial with any new spares, or a new one if none has been saved.
 pub fn Store.load(self, wanted: Plan) -> Trial {
   claim if succeeds { wanted.describes(result) }
 
   contents = io.read(@file()) catch io.Error { reason: :missing, .. } { return wanted.new_trial() }
-  saved = json.decode_saved<Trial>(contents) catch e {
+  var saved = json.decode_saved<Trial>(contents) catch e {
     fail error.other("{@file().display()} is damaged: {e}")
   }
 
   wanted.check_against(saved)
+  wanted.add_new_spares(edit saved)
   saved
 }
 

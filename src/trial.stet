@@ -51,12 +51,20 @@ spec fn survivors_reached_target(designs: [Design], rules: Rules) -> Bool {
 
 pub fn Trial.new(rules: Rules, take designs: List<Design>) -> Trial {
   proved require every tried in designs {
-    every seal in tried.specimens { seal == Specimen.new(seal.label) }
+    every seal in tried.specimens {
+      seal == Specimen.new(seal.label) or seal == Specimen.spare(seal.label)
+    }
   }
 
   claim result.rules == rules and result.designs == designs
 
   Trial { rules, designs }
+}
+
+pub fn Trial.add_spares(edit self, index: Size, labels: [Text]) {
+  require index < @designs.size
+
+  @designs[index].specimens.append(labels.map(label => Specimen.spare(label)))
 }
 
 pub fn Trial.undecided_count(self) -> Size { @designs.count(each => each.is_undecided()) }
