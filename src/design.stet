@@ -1,4 +1,4 @@
-// A design's verdict, which is worked out from its specimens and never stored.
+// A design's places, and its verdict, which is worked out from its specimens and never stored.
 import json { Json }
 import ./specimen { Rules, Specimen }
 import ./truth
@@ -20,6 +20,17 @@ pub fn Design.remaining(self) -> Size { @specimens.count(each => each.is_unfinis
 
 pub fn Design.is_undecided(self) -> Bool {
   @survivors() < @survivors_needed <= @survivors() + @remaining()
+}
+
+// Gives each empty place in turn to the first unused spare, for as long as there is one.
+pub fn Design.fill_places(edit self) {
+  var spare = 0
+  for at in 0..@specimens.size {
+    if not @specimens[at].has_empty_place() { continue }
+    spare += @specimens[spare..].find_where(each => each.state is :unused) else return
+    @specimens[at].give_up_place()
+    @specimens[spare].take_place_of(@specimens[at].label)
+  }
 }
 
 pub fn Design.verdict(self, rules: Rules, is_past_deadline: Bool) -> Verdict {

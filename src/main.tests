@@ -25,6 +25,8 @@ fn FakeRigs.new() -> FakeRigs {
     ("N1", 999),
     ("N2", 300),
     ("N3", 999),
+    ("S1", 999),
+    ("S2", 999),
   ]
   FakeRigs { world: Lab.new(["north", "south"], lives) }
 }
@@ -952,5 +954,120 @@ test "a spare can't be made a specimen, which would add a place" {
     write_file("trial/plan.json", usual_plan())
     refused = run_command("run trial")
     expect refused.exit_code == 2 and refused.stderr.contains("specimens can't change")
+  })
+}
+
+// Starts a run, and returns halfway between two polls. Each order is for 50 strokes.
+fn start_with(planned: Str) -> scenarios.HostProcess {
+  write_file("trial/plan.json", planned.replace(`"rigs"`, `"strokes_ahead": 50, "rigs"`))
+  worker = start_command("run trial")
+  wait(5s)
+  worker
+}
+
+fn wait_until_read(label: Str, strokes: u32) {
+  expect becomes_true(10m, () => {
+    Peers.last_read["north"].specimen == label and Peers.last_read["north"].strokes == strokes
+  })
+
+  wait(1s)
+}
+
+fn have_fault_cleared() {
+  Peers.break_down("north")
+  wait(10s)
+  Peers.repair("north")
+}
+
+test "a spare replaces a seal that's lost to a rig fault, and may be replaced in turn" {
+  with_plan(() => {
+    Peers.set_life("L2", 999)
+    Peers.set_life("S2", 70)
+    worker = start_with(plan_with(["S1", "S2", "S3"]))
+    wait_until_read("L1", 150)
+    have_fault_cleared()
+    wait_until_read("S1", 50)
+    have_fault_cleared()
+    expect worker.wait_for_exit(10m) == 0
+    expect worker.stdout() == """
+      Target: 300 strokes
+
+      Leather: failed (1 of 2 survived, 2 needed)
+        L1  north  stopped by a rig fault: 150 confirmed strokes, sound at 100
+        L2  north  survived 300 strokes
+        S1  north  stopped by a rig fault: 50 confirmed strokes, not checked (replaces L1)
+        S2  north  failed between 0 and 100 strokes (replaces S1)
+        S3  -      unused spare
+
+      """
+
+    log = worker.stderr()
+    expect log.count("replaces") == 2 and not log.contains("S3")
+    expect log.contains(" S1 replaces L1\n") and log.contains(" S2 replaces S1\n")
+  })
+}
+
+test "a spare replaces a seal that's lost to a miscount" {
+  with_plan(() => {
+    _ = start_with(plan_with(["S1"]))
+    wait_until_read("L1", 50)
+    Peers.miscount("north")
+    wait(10s)
+    expect run_command("report trial").stdout.contains("S1  -      waiting for a rig (replaces L1)")
+  })
+}
+
+test "one reading can lose a seal, replace it and ask for the spare to be fitted" {
+  with_plan(() => {
+    worker = start_with(one_seal_plan(["north"]).replace(`"L1"]`, `"L1"], "spares": ["S1"]`))
+    wait_until_read("L1", 50)
+    Peers.break_down("north")
+    Peers.repair("north")
+    wait(10s)
+    expect worker.stderr().lines().last_items(3).map(line => "{line.cut(' ').1 else line}") == [
+      "L1: stopped by a rig fault: 50 confirmed strokes, not checked",
+      "S1 replaces L1",
+      "S1: fit it in rig north",
+    ]
+  })
+}
+
+test "an empty place is filled by the first run that has a spare for it" {
+  with_plan(() => {
+    one_needed = plan_with([]).replace(`"survivors_needed": 2`, `"survivors_needed": 1`)
+    _ = start_with(one_needed)
+    wait_until_read("L1", 50)
+    have_fault_cleared()
+    power_loss()
+
+    write_file("trial/plan.json", one_needed.replace(`"spares": []`, `"spares": ["S1"]`))
+    expect run_command("report trial").stdout.contains("S1  -      unused spare")
+    finished = run_command("run trial")
+    expect finished.stderr.contains("S1 replaces L1")
+    expect finished.stdout.contains("S1  north  survived 300 strokes (replaces L1)")
+  })
+}
+
+test "whatever fails in the worker or its disk, a design isn't dropped before its spare is used" {
+  set_time_limit(120s)
+  with_plan(() => {
+    short_plan = plan_with(["S1", "S2"])
+      .replace(`2, "specimens": ["L1", "L2"]`, `1, "specimens": ["L1"]`)
+      .replace(`"target_strokes": 300`, `"target_strokes": 50`)
+    _ = start_with(short_plan)
+    wait_until_read("L1", 0)
+    power_loss()
+    have_fault_cleared()
+
+    _ = simulate(() => run_command("run trial"))
+    expect run_command("run trial").stdout == """
+      Target: 50 strokes
+
+      Leather: passed (1 of 1 survived, 1 needed)
+        L1  north  stopped by a rig fault: 0 confirmed strokes, not checked
+        S1  north  survived 50 strokes (replaces L1)
+        S2  -      unused spare
+
+      """
   })
 }

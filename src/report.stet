@@ -44,6 +44,11 @@ fn unfinished_outcome(seal: Specimen, reason: Reason) -> Text {
   }
 }
 
+fn row_of(seal: Specimen, rules: Rules, reason: Reason) -> List<Text> {
+  origin = if seal.replaces is some(lost) { " (replaces {lost})" } else { "" }
+  ["  {seal.label}", seal.rig else "-", outcome(seal, rules, reason) + origin]
+}
+
 fn section(tried: Design, rules: Rules, is_past_deadline: Bool) -> Text {
   reason: Reason = if not tried.is_undecided() {
     :not_needed
@@ -53,8 +58,7 @@ fn section(tried: Design, rules: Rules, is_past_deadline: Bool) -> Text {
     :in_progress
   }
 
-  rows: List<List<Text>> =
-    tried.specimens.map(seal => ["  {seal.label}", seal.rig else "-", outcome(seal, rules, reason)])
+  rows = tried.specimens.map(seal => row_of(seal, rules, reason))
   verdict = tried.verdict(rules, is_past_deadline).name
   tally = "{tried.survivors()} of {tried.places()} survived, {tried.survivors_needed} needed"
 
@@ -80,7 +84,9 @@ pub fn news(before: Trial, after: Trial) -> List<Text> {
     was = before.designs[index]
     for at, seal in tried.specimens {
       if was.specimens[at].state is :waiting { continue }
-      if change_in(was.specimens[at], seal, after.rules) is some(change) {
+      if was.specimens[at].state is :unused and seal.replaces is some(lost) {
+        lines.push("{seal.label} replaces {lost}")
+      } else if change_in(was.specimens[at], seal, after.rules) is some(change) {
         lines.push("{seal.label}: {change}")
       }
     }

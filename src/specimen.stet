@@ -29,7 +29,9 @@ pub type Specimen {
   // It has been seen fitted, but its healthy rig last showed another specimen or none.
   pub readonly is_taken_out: Bool = false,
   // Each of a design's places belongs to exactly one seal, so counting these counts the places.
+  // A lost seal keeps its place, empty, until a spare takes it.
   pub readonly has_place: Bool = true,
+  pub readonly replaces: Text? = none,  // the label of the seal whose place it took
 }
   claim 0 <= @sound_at <= @wear.confirmed
   claim (@state is :waiting | :unused) == (@rig is none)
@@ -60,6 +62,8 @@ pub fn Specimen.spare(label: Str) -> Specimen {
 pub fn Specimen.is_on(self, rig: Str) -> Bool { @state is :on_rig and @rig == rig }
 
 pub fn Specimen.is_unfinished(self) -> Bool { @state is :waiting | :on_rig }
+
+pub fn Specimen.has_empty_place(self) -> Bool { @has_place and @state is :rig_fault }
 
 // A seal that leaks after a counter reset may have gone past its target first.
 pub fn Specimen.surely_missed_target(self, rules: Rules) -> Bool {
@@ -120,6 +124,20 @@ pub fn Specimen.stop_for_rig_fault(edit self) {
   } else {
     @state = :rig_fault
   }
+}
+
+pub fn Specimen.give_up_place(edit self) {
+  require @has_empty_place()
+
+  @has_place = false
+}
+
+pub fn Specimen.take_place_of(edit self, lost: Str) {
+  require @state is :unused
+
+  @state = :waiting
+  @has_place = true
+  @replaces = lost
 }
 
 // A fault may have been cleared while the rig wasn't being read, and then only its count shows it.

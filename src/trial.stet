@@ -67,6 +67,15 @@ pub fn Trial.add_spares(edit self, index: Size, labels: [Text]) {
   @designs[index].specimens.append(labels.map(label => Specimen.spare(label)))
 }
 
+// Applies the plan's edits to one design as a run starts, unless it has its verdict.
+pub fn Trial.amend(edit self, index: Size) {
+  require index < @designs.size
+
+  edit tried = @designs[index]
+  if not tried.is_undecided() { return }
+  tried.fill_places()
+}
+
 pub fn Trial.undecided_count(self) -> Size { @designs.count(each => each.is_undecided()) }
 
 // Returns why this rig can't be given work, or none if it can.
@@ -168,6 +177,7 @@ pub fn Trial.retire(edit self, rig: Str) {
 
   place = @place_on(rig) else return
   @designs[place.design].specimens[place.specimen].stop_for_rig_fault()
+  @designs[place.design].fill_places()
 }
 
 // Returns the rigs that an undecided design is waiting on.
@@ -281,6 +291,8 @@ pub fn Trial.step(edit self, status: Status, strokes_ahead: Strokes) -> Order {
       if status.specimen != held.label { return :fit(held.label) }
       return :pump(held.order_strokes(@rules, strokes_ahead) else return :check)
     }
+
+    @designs[place.design].fill_places()
   }
 
   if @fault_of(status) is none { @assign_next(status.rig) } else { :stop }
