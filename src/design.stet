@@ -22,6 +22,13 @@ pub fn Design.is_undecided(self) -> Bool {
   @survivors() < @survivors_needed <= @survivors() + @remaining()
 }
 
+pub fn Design.spoil(edit self, labels: [Text]) {
+  named = Set.of(labels)
+  for edit seal in @specimens {
+    if named.has(seal.label) { seal.spoil() }
+  }
+}
+
 // Gives each empty place in turn to the first unused spare, for as long as there is one.
 pub fn Design.fill_places(edit self) {
   var spare = 0

@@ -48,6 +48,11 @@ fn FakeRigs.break_down(edit self, name: Str) { @world.break_down(name) }
 
 fn FakeRigs.miscount(edit self, name: Str) { @world.rigs[name].count += 1000 }
 
+fn FakeRigs.show_leak_at(edit self, name: Str, strokes: u32) {
+  @world.rigs[name].count = strokes
+  @world.rigs[name].check = Check { strokes, leak_ml_per_minute: 50 }
+}
+
 fn FakeRigs.take_out(edit self, name: Str) { @world.swap_specimen(name, none) }
 
 fn FakeRigs.repair(edit self, name: Str) { @world.repair(name) }
@@ -139,22 +144,23 @@ test "before the trial starts, every specimen is waiting" {
   })
 }
 
-table Mistake       | from: Str               | to: Str                         | message: Str {
-  no_target         | `"target_strokes": 300` | `"target_strokes": 0`           | "target_strokes"
-  misspelled        | `"deadline"`            | `"dedline"`                     | "deadline"
-  too_few_specimens | `["L1", "L2", "L3"]`    | `["L1"]`                        | "more survivors than it has specimens"
-  nothing_needed    | `"survivors_needed": 2` | `"survivors_needed": 0`         | "survivors_needed"
-  same_label        | `"N2"`                  | `"L2"`                          | "two specimens have the same label"
-  same_design       | `"Nitrile"`             | `"Leather"`                     | "two designs have the same name"
-  same_rig          | `"name": "south"`       | `"name": "north"`               | "two rigs have the same name"
-  blank_label       | `"N2"`                  | `" "`                           | "can't be blank"
-  bad_url           | "http://"               | "ftp://"                        | "rig north needs an http or https URL"
-  blank_spare       | `"L3"]`                 | `"L3"], "spares": [" "]`        | "can't be blank"
-  same_spare        | `"L3"]`                 | `"L3"], "spares": ["S1", "S1"]` | "spares have the same label"
-  shared_spare      | `3"]`                   | `3"], "spares": ["S1"]`         | "spares have the same label"
-  spare_in_use      | `"L3"]`                 | `"L3"], "spares": ["N1"]`       | "spares have the same label"
-  needs_spares      | `"L1", `                | `"L1"], "spares": [`            | "more survivors than it has specimens"
-  no_pause          | `"rigs"`                | `"poll_seconds": 0, "rigs"`     | "has to be above 0"
+table Mistake       | from: Str               | to: Str                          | message: Str {
+  no_target         | `"target_strokes": 300` | `"target_strokes": 0`            | "target_strokes"
+  misspelled        | `"deadline"`            | `"dedline"`                      | "deadline"
+  too_few_specimens | `["L1", "L2", "L3"]`    | `["L1"]`                         | "more survivors than it has specimens"
+  nothing_needed    | `"survivors_needed": 2` | `"survivors_needed": 0`          | "survivors_needed"
+  same_label        | `"N2"`                  | `"L2"`                           | "two specimens have the same label"
+  same_design       | `"Nitrile"`             | `"Leather"`                      | "two designs have the same name"
+  same_rig          | `"name": "south"`       | `"name": "north"`                | "two rigs have the same name"
+  blank_label       | `"N2"`                  | `" "`                            | "can't be blank"
+  bad_url           | "http://"               | "ftp://"                         | "rig north needs an http or https URL"
+  blank_spare       | `"L3"]`                 | `"L3"], "spares": [" "]`         | "can't be blank"
+  same_spare        | `"L3"]`                 | `"L3"], "spares": ["S1", "S1"]`  | "spares have the same label"
+  shared_spare      | `3"]`                   | `3"], "spares": ["S1"]`          | "spares have the same label"
+  spare_in_use      | `"L3"]`                 | `"L3"], "spares": ["N1"]`        | "spares have the same label"
+  needs_spares      | `"L1", `                | `"L1"], "spares": [`             | "more survivors than it has specimens"
+  stray_spoiled     | `"L3"]`                 | `"L3"], "spoiled": ["L1", "L4"]` | "spoiled can only name"
+  no_pause          | `"rigs"`                | `"poll_seconds": 0, "rigs"`      | "has to be above 0"
 }
 
 test "a mistake in the plan is named" {
@@ -899,8 +905,8 @@ test "a design's name is compared as it was written, and not as it's shown" {
 }
 
 // Leather needs both L1 and L2 to survive, and north is the only rig.
-fn plan_with(spares: List<Text>, year: Int = 2127) -> Text {
-  lists = "\"spares\": {json.encode(spares)}"
+fn plan_with(spares: List<Text>, spoiled: List<Text> = [], year: Int = 2127) -> Text {
+  lists = "\"spares\": {json.encode(spares)}, \"spoiled\": {json.encode(spoiled)}"
   one_seal_plan(["north"])
     .replace(`1, "specimens": ["L1"]`, `2, "specimens": ["L1", "L2"], ` + lists)
     .replace("2027-", "{year}-")
@@ -1069,5 +1075,88 @@ test "whatever fails in the worker or its disk, a design isn't dropped before it
         S2  -      unused spare
 
       """
+  })
+}
+
+test "a spoiled seal frees its rig, and nothing more is read of it" {
+  with_plan(() => {
+    Peers.set_life("L2", 999)
+    first = start_with(plan_with(["S1", "S2", "S3"]))
+    wait_until_read("L1", 50)
+    first.signal(:int)
+    expect first.wait_for_exit(1s) == 130
+
+    Peers.show_leak_at("north", 100)
+    since = checkpoint()
+    second = start_with(plan_with(["S1", "S2", "S3"], ["L1"]))
+    expect Peers.last_read["north"].specimen == "L1" and Peers.last_read["north"].leak() == 50
+    expect since.outgoing_calls("").size == 2 and since.outgoing_calls("POST /fit").size == 1
+
+    expect second.wait_for_exit(10m) == 0
+    asked = since.outgoing_calls("POST /fit").map(call => json.decode<FitOrder>(call.body).specimen)
+    expect asked == ["L2", "S1"]
+    expect second.stdout() == """
+      Target: 300 strokes
+
+      Leather: passed (2 of 2 survived, 2 needed)
+        L1  north  spoiled: 50 confirmed strokes, not checked
+        L2  north  survived 300 strokes
+        S1  north  survived 300 strokes (replaces L1)
+        S2  -      unused spare
+        S3  -      unused spare
+
+      """
+  })
+}
+
+test "a report doesn't apply what's newly spoiled" {
+  with_plan(() => {
+    write_file("trial/plan.json", plan_with(["S1", "S2", "S3"], ["S1", "L2"]))
+    printed = run_command("report trial")
+    expect printed.exit_code == 0 and printed.stdout == """
+      Target: 300 strokes
+
+      Leather: undecided (0 of 2 survived, 2 needed)
+        L1  -  waiting for a rig
+        L2  -  waiting for a rig
+        S1  -  unused spare
+        S2  -  unused spare
+        S3  -  unused spare
+
+      """
+  })
+}
+
+test "a run spoils seals for good, even past the deadline, and skips a spoiled spare" {
+  with_plan(() => {
+    write_file("trial/plan.json", plan_with(["S1", "S2", "S3"], ["S1", "L2"], year: 2020))
+    stopped = run_command("run trial")
+    expect stopped.exit_code == 3 and stopped.stdout == """
+      Target: 300 strokes
+
+      Leather: inconclusive (0 of 2 survived, 2 needed)
+        L1  -  not started by the deadline
+        L2  -  spoiled
+        S1  -  spoiled
+        S2  -  not started by the deadline (replaces L2)
+        S3  -  unused spare
+
+      """
+    for line in ["L2: spoiled", "S1: spoiled", "S2 replaces L2"] {
+      expect stopped.stderr.count(line) == 1
+    }
+
+    write_file("trial/plan.json", plan_with(["S1", "S2", "S3"], ["S1", "S1"], year: 2020))
+    again = run_command("run trial")
+    expect again.stdout == stopped.stdout and again.stderr == ""
+  })
+}
+
+test "a design can't spoil another's specimen" {
+  with_plan(() => {
+    planned = plan_naming([("Leather", "L1"), ("Nitrile", "N1")], 2020)
+    write_file("trial/plan.json", planned.replace(`["L1"]`, `["L1"], "spoiled": ["N1"]`))
+    refused = run_command("run trial")
+    expect refused.exit_code == 2 and refused.stdout == "" and refused.stderr.contains("spoiled")
   })
 }

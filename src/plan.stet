@@ -17,7 +17,11 @@ pub data DesignPlan is Json {
   survivors_needed: Needed,
   specimens: List<Name>,
   spares: List<Name> = [],
-} where survivors_needed <= specimens.size, "needs more survivors than it has specimens"
+  spoiled: List<Name> = [],  // those of its seals that were damaged or mislaid in handling
+}
+  where survivors_needed <= specimens.size, "needs more survivors than it has specimens",
+    are_among(spoiled, specimens + spares),
+    "spoiled can only name the design's own specimens and spares"
 
 fn DesignPlan.labels(self) -> List<Name> { @specimens + @spares }
 
@@ -40,6 +44,10 @@ pub data Plan is Json {
     "two specimens or spares have the same label"
 
 fn are_distinct(names: [Name]) -> Bool { Set.of(names).size == names.size }
+
+fn are_among(names: [Name], known: [Name]) -> Bool {
+  names.is_empty() or Set.of(known).has_all(Set.of(names))
+}
 
 pub fn Plan.is_past_deadline(self, now: Moment) -> Bool { now >= @deadline }
 

@@ -27,6 +27,7 @@ fn outcome(seal: Specimen, rules: Rules, reason: Reason) -> Text {
       "failed between {range} strokes{doubt}"
     }
     :rig_fault => "stopped by a rig fault: {progress(seal)}"
+    :spoiled => if seal.wear.session is none { "spoiled" } else { "spoiled: {progress(seal)}" }
     :unused => "unused spare"
     :waiting | :on_rig => unfinished_outcome(seal, reason)
   }
@@ -83,7 +84,7 @@ pub fn news(before: Trial, after: Trial) -> List<Text> {
   for index, tried in after.designs {
     was = before.designs[index]
     for at, seal in tried.specimens {
-      if was.specimens[at].state is :waiting { continue }
+      if was.specimens[at].state is :waiting and seal.state is :on_rig { continue }
       if was.specimens[at].state is :unused and seal.replaces is some(lost) {
         lines.push("{seal.label} replaces {lost}")
       } else if change_in(was.specimens[at], seal, after.rules) is some(change) {

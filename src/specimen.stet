@@ -14,7 +14,7 @@ pub data Rules is Json {
 }
 
 // Only a spare can be `unused`.
-pub type State = waiting | on_rig | survived | leaked | rig_fault | unused
+pub type State = waiting | on_rig | survived | leaked | rig_fault | unused | spoiled
 
 pub State is Json
 
@@ -34,7 +34,8 @@ pub type Specimen {
   pub readonly replaces: Text? = none,  // the label of the seal whose place it took
 }
   claim 0 <= @sound_at <= @wear.confirmed
-  claim (@state is :waiting | :unused) == (@rig is none)
+  claim (@rig is none)
+    == (@state is :waiting | :unused or (@state is :spoiled and @wear.session is none))
   claim if @wear.session is none { @fault_count is none }
   claim if @is_taken_out { @wear.session is not none }
   claim if @state is :waiting | :on_rig | :survived | :leaked { @has_place }
@@ -63,7 +64,7 @@ pub fn Specimen.is_on(self, rig: Str) -> Bool { @state is :on_rig and @rig == ri
 
 pub fn Specimen.is_unfinished(self) -> Bool { @state is :waiting | :on_rig }
 
-pub fn Specimen.has_empty_place(self) -> Bool { @has_place and @state is :rig_fault }
+pub fn Specimen.has_empty_place(self) -> Bool { @has_place and @state is :rig_fault | :spoiled }
 
 // A seal that leaks after a counter reset may have gone past its target first.
 pub fn Specimen.surely_missed_target(self, rules: Rules) -> Bool {
@@ -124,6 +125,13 @@ pub fn Specimen.stop_for_rig_fault(edit self) {
   } else {
     @state = :rig_fault
   }
+}
+
+// A seal that has finished stays as it is. One that was never seen fitted counts as never started.
+pub fn Specimen.spoil(edit self) {
+  if @state is not :waiting | :on_rig | :unused { return }
+  if @wear.session is none { @rig = none }
+  @state = :spoiled
 }
 
 pub fn Specimen.give_up_place(edit self) {

@@ -13,7 +13,7 @@ pub type Trial {
   pub readonly rules: Rules,
   pub readonly designs: List<Design>,
   // The session in which each rig last miscounted. It gets no work until it has been restarted,
-  // or it would spoil one specimen after another.
+  // or it would lose one specimen after another.
   miscounted: Map<Text, Text> = Map(),
 }
   // allow(slow-guard): the inner loop runs once for each rig that's busy
@@ -68,11 +68,12 @@ pub fn Trial.add_spares(edit self, index: Size, labels: [Text]) {
 }
 
 // Applies the plan's edits to one design as a run starts, unless it has its verdict.
-pub fn Trial.amend(edit self, index: Size) {
+pub fn Trial.amend(edit self, index: Size, spoiled: [Text]) {
   require index < @designs.size
 
   edit tried = @designs[index]
   if not tried.is_undecided() { return }
+  tried.spoil(spoiled)
   tried.fill_places()
 }
 

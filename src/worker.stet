@@ -83,7 +83,7 @@ fn Worker.resume(self) -> Trial {
 
   loaded = @disk.load(@wanted)
   var results = copy loaded
-  for index in 0..@wanted.designs.size { results.amend(index) }
+  for index, planned in @wanted.designs { results.amend(index, planned.spoiled) }
   for each in @wanted.rigs {
     if each.is_retired { results.retire(each.name) }
   }
