@@ -1160,3 +1160,80 @@ test "a design can't spoil another's specimen" {
     expect refused.exit_code == 2 and refused.stdout == "" and refused.stderr.contains("spoiled")
   })
 }
+
+// The rigs are north and south, the deadline has passed, and each design is given in JSON.
+fn late_plan_of(designs: [Str]) -> Text {
+  one_seal_plan(["north", "south"])
+    .replace(`{"name": "Leather", "survivors_needed": 1, "specimens": ["L1"]}`, designs.join(", "))
+    .replace("2027-", "2020-")
+}
+
+// These were saved before there were spares.
+const two_running: [u8] = embed "two_running.json"
+const three_designs: [u8] = embed "three_designs.json"
+
+test "spoiled seals are replaced before retired rigs give up theirs" {
+  with_plan(() => {
+    planned = late_plan_of([
+      `{"name": "Leather", "survivors_needed": 2, "specimens": ["L1", "L2"], "spares": ["S1", "S2"], "spoiled": ["L2"]}`,
+    ])
+    write_file(
+      "trial/plan.json",
+      planned.replace(`"name": "north"`, `"name": "north", "is_retired": true`),
+    )
+    write_file("trial/saved/trial.json", two_running)
+    stopped = run_command("run trial")
+    expect stopped.exit_code == 3 and stopped.stderr.contains("S2 replaces L1")
+    expect stopped.stdout == """
+      Target: 300 strokes
+
+      Leather: inconclusive (0 of 2 survived, 2 needed)
+        L1  north  stopped by a rig fault: 50 confirmed strokes, not checked
+        L2  south  spoiled: 150 confirmed strokes, sound at 100
+        S1  -      not started by the deadline (replaces L2)
+        S2  -      not started by the deadline (replaces L1)
+
+      """
+  })
+}
+
+test "edits fill empty places in the report's order, and leave a leak and a verdict as they were" {
+  with_plan(() => {
+    planned = late_plan_of([
+      `{"name": "Leather", "survivors_needed": 1, "specimens": ["L1", "L2", "L3"], "spares": ["S1", "S2"], "spoiled": ["L1"]}`,
+      `{"name": "Nitrile", "survivors_needed": 2, "specimens": ["N1", "N2"], "spares": ["T1"], "spoiled": ["N2"]}`,
+      `{"name": "Rubber", "survivors_needed": 2, "specimens": ["R1", "R2"], "spares": ["U1"], "spoiled": ["R2", "R1"]}`,
+    ])
+    write_file("trial/plan.json", planned)
+    write_file("trial/saved/trial.json", three_designs)
+    stopped = run_command("run trial")
+    expect stopped.exit_code == 3 and stopped.stdout == """
+      Target: 300 strokes
+
+      Leather: inconclusive (0 of 3 survived, 1 needed)
+        L1  north  failed between 100 and 200 strokes
+        L2  south  stopped by a rig fault: 50 confirmed strokes, not checked
+        L3  -      not started by the deadline
+        S1  -      not started by the deadline (replaces L2)
+        S2  -      unused spare
+
+      Nitrile: inconclusive (0 of 2 survived, 2 needed)
+        N1  south  stopped by a rig fault: 150 confirmed strokes, sound at 100
+        N2  north  no longer needed: 50 confirmed strokes, not checked
+        T1  -      unused spare
+
+      Rubber: inconclusive (0 of 2 survived, 2 needed)
+        R1  -  spoiled
+        R2  -  spoiled
+        U1  -  not needed (replaces R1)
+
+      """
+
+    // Leather is undecided, and Nitrile was dropped before it had a spare.
+    for (from, to) in [(`["S1", "S2"]`, `["S1"]`), (`["T1"]`, "[]")] {
+      write_file("trial/plan.json", planned.replace(from, to))
+      refused = run_command("report trial")
+      expect refused.exit_code == 2 and refused.stdout == "" and refused.stderr.contains("spares")
+    }
+  })
+}
