@@ -168,12 +168,12 @@ pub fn Lab.expect_truth_of(self, results: Trial) {
       seal = @seals[specimen.label]
       expect specimen.wear.confirmed <= seal.strokes and specimen.sound_at <= seal.life
       expect seal.strokes <= specimen.wear.at_most() + specimen.wear.ordered - specimen.wear.seen
-      if specimen.state is :waiting { expect seal.strokes == 0 }
+      if specimen.state is :waiting | :unused { expect seal.strokes == 0 }
       if specimen.state is :survived { expect seal.strokes >= target and seal.life >= target }
       if specimen.state is :leaked { expect seal.life < specimen.wear.at_most() }
     }
 
-    good_seals = tried.specimens.count(each => @seals[each.label].life >= target)
+    good_seals = tried.specimens.count(each => each.has_place and @seals[each.label].life >= target)
     verdict = tried.verdict(results.rules, is_past_deadline: true)
     if verdict is :passed { expect good_seals >= tried.survivors_needed }
     if verdict is :failed { expect good_seals < tried.survivors_needed }

@@ -1237,3 +1237,29 @@ test "edits fill empty places in the report's order, and leave a leak and a verd
     }
   })
 }
+
+test "two rigs that break down at once are each made good by a spare of their own" {
+  with_plan(() => {
+    write_file(
+      "trial/plan.json",
+      one_seal_plan(["north", "south"])
+        .replace(`1, "specimens": ["L1"]`, `2, "specimens": ["L1", "L2"], "spares": ["S1", "S2"]`),
+    )
+    worker = start_command("run trial")
+    wait(25s)
+
+    // This makes one rig's reading wait for the other's save.
+    set_disk_fault(:slow(100ms))
+    for name in ["north", "south"] {
+      Peers.break_down(name)
+      Peers.repair(name)
+    }
+
+    expect worker.wait_for_exit(10m) == 0 and worker.stdout().contains("passed (2 of 2 survived")
+    for lost in ["L1", "L2"] {
+      expect worker.stdout().count("survived 300 strokes (replaces {lost})") == 1
+    }
+
+    Peers.world.expect_truth_of(saved_trial())
+  })
+}

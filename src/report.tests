@@ -190,3 +190,17 @@ test "every character is shown in a design's name as it is in a label" {
     expect heading == "{shown}: undecided (0 of 1 survived, 1 needed)"
   }
 }
+
+test "the label that a spare replaces can't add a line, or reach the terminal as a control" (
+  label: Text,
+) {
+  rules = Rules { target_strokes: 300, check_every_strokes: 100, max_leak_ml_per_minute: 5 }
+  lost = "L1\n{label}"
+  specimens: List<Specimen> = [Specimen.new(lost), Specimen.spare("S1")]
+  var results = Trial.new(rules, [Design { name: "Leather", survivors_needed: 1, specimens }])
+  results.amend(0, [lost])
+
+  report = text(results, false)
+  expect report.lines().size == 5 and report.contains("waiting for a rig (replaces L1�")
+  expect report.chars.all(each => each == '\n' or not each.is_unsafe_to_print())
+}

@@ -286,3 +286,99 @@ fn expect_true_results(lives: [Life; 6], job_time: JobTime, events: List<Event>)
   expect trial.undecided_count() == 0 and trial.miscounted.is_empty()
   rigs.expect_truth_of(trial)
 }
+
+// A plain model of a design that needs two survivors, and whose spares follow A1 to A3. Each place
+// has the index of its present seal.
+data Model {
+  states: List<specimen.State> = [:waiting, :waiting, :waiting],
+  places: List<Int> = [0, 1, 2],
+  replaces: Map<Int, Int> = Map(),
+}
+
+fn label_at(at: Int) -> Text { "A{at + 1}" }
+
+fn Model.verdict(self) -> design.Verdict {
+  placed = @places.map(at => @states[at])
+  if placed.count(state => state is :survived) >= 2 { return :passed }
+  if 3 - placed.count(state => state is :leaked) < 2 { return :failed }
+  hopes = placed.count(state => state is :waiting | :on_rig | :survived)
+  if hopes < 2 { :inconclusive } else { :undecided }
+}
+
+fn Model.replace(edit self, lost: Int) {
+  spare = @states.find(:unused) else return
+  @states[spare] = :waiting
+  @replaces[spare] = lost
+  @places = @places.map(at => if at == lost { spare } else { at })
+}
+
+fn Model.start(edit self, new_spares: Size, spoiled: [Int]) {
+  @states.grow_by(new_spares, :unused)
+  if @verdict() is not :undecided { return }
+  for at in spoiled {
+    if @states[at] is not :survived | :leaked | :rig_fault { @states[at] = :spoiled }
+  }
+
+  for at in @places.sorted() {
+    if @states[at] is :rig_fault | :spoiled { @replace(at) }
+  }
+}
+
+type Ending = survives | leaks | breakdown | miscount | retirement
+type FewSpares = Int where 0 <= it <= 3
+
+// Each rig keeps its specimen, fitted, until it's given an ending.
+type Happening = start(new_spares: FewSpares, spoiled: [u8?; 2]) | ending(RigName, Ending)
+
+fn Trial.bring_about(edit self, ending: Ending, rig: Str, label: Str) -> specimen.State {
+  match ending {
+    :survives | :leaks => {
+      _ = @finish(rig, label, if ending is :leaks { 9 } else { 0 })
+      return if ending is :leaks { :leaked } else { :survived }
+    }
+    :breakdown => _ = @step(Status { ..holding(rig, label, 0), fault: "dry" }, 100)
+    :miscount => _ = @step(holding(rig, label, 11), 100)
+    :retirement => @retire(rig)
+  }
+
+  :rig_fault
+}
+
+test "spares and verdicts go as in a plain model, whatever is lost, spoiled or added" (
+  first_spares: FewSpares,
+  happenings: List<Happening>,
+) {
+  var trial = trial_of(["A"], 2), model = Model {}
+  opening: List<Happening> = [:start(first_spares, [none, none])]
+  for happening in opening + happenings + happenings {
+    match happening {
+      :start(new_spares, picks) => {
+        known = model.states.size
+        spoiled = picks.filter_map(pick => pick.map(number => Int(number) % (known + new_spares)))
+        model.start(new_spares, spoiled)
+        trial.add_spares(0, List.filled_by(new_spares, at => label_at(known + at)))
+        trial.amend(0, spoiled.map(label_at))
+      }
+      :ending(rig, ending) => {
+        for name in RigName.all.map(each => each.name) {
+          if trial.step(empty(name), 100) is :fit(label) {
+            _ = trial.step(holding(name, label, 0), 100)
+          }
+        }
+
+        at = trial.place_on(rig.name)?.specimen else continue
+        model.states[at] = trial.bring_about(ending, rig.name, label_at(at))
+        if model.states[at] is :rig_fault { model.replace(at) }
+      }
+    }
+
+    tried = trial.designs[0]
+    expect tried.verdict(one_check, false) == model.verdict() and tried.places() == 3
+    expect json.decode_saved<Trial>(json.encode(trial)) == trial
+    for at, seal in tried.specimens {
+      // The model has no rigs.
+      expect model.states[at] == if seal.state is :on_rig { :waiting } else { seal.state }
+      expect seal.replaces == model.replaces.get(at).map(label_at)
+    }
+  }
+}
