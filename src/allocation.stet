@@ -1,6 +1,7 @@
 // Which rig holds which specimen, and what a rig may be told to do. Only claims use these rules.
 import ./design { Design }
 import ./evidence
+import ./places
 import ./protocol { Order, Status }
 import ./specimen { Rules, Specimen, Strokes }
 
@@ -9,25 +10,31 @@ pub spec fn holds(rig: Str, tried: Design, seal: Specimen) -> Bool {
   tried.is_undecided() and seal.state is :on_rig and seal.rig == rig
 }
 
+pub spec fn has_rig(tried: Design, rig: Str) -> Bool {
+  any seal in tried.specimens { holds(rig, tried, seal) }
+}
+
 pub spec fn is_free(designs: [Design], rig: Str) -> Bool {
   every tried in designs {
     every seal in tried.specimens { not holds(rig, tried, seal) }
   }
 }
 
-// They have the same designs, which need the same survivors from the same specimens.
+// They have the same designs, which need the same survivors from the same places and seals.
 pub spec fn have_same_terms(was: [Design], now: [Design]) -> Bool {
   now.size == was.size and every index, tried in was {
     now[index].name == tried.name
       and now[index].survivors_needed == tried.survivors_needed
+      and places.count(now[index]) == places.count(tried)
       and now[index].specimens.size == tried.specimens.size
       and every at, seal in tried.specimens { now[index].specimens[at].label == seal.label }
   }
 }
 
-// A waiting specimen has been given to this rig, and its counts are as they were.
+// A waiting specimen, or a spare that has just taken a place, has been given to this rig, and its
+// counts are as they were.
 pub spec fn is_assigned(rig: Str, was: Specimen, now: Specimen) -> Bool {
-  was.state is :waiting
+  (was.state is :waiting or (was.state is :unused and now.replaces is not none))
     and now.state is :on_rig
     and now.rig == rig
     and now.wear == was.wear

@@ -64,7 +64,7 @@ pub spec fn counts_exactly(was: Specimen, now: Specimen, status: Status) -> Bool
 // seen fitted goes back to wait.
 pub spec fn stops_only_for_a_fault(was: Specimen, now: Specimen, status: Status) -> Bool {
   if not shows_fault(status, was) and not shows_miscount(status, was) {
-    return now.state is not :waiting | :rig_fault and now.rig == was.rig
+    return now.state is :on_rig | :survived | :leaked and now.rig == was.rig
   }
 
   if was.wear.session is none {

@@ -68,8 +68,14 @@ pub spec fn Plan.describes(self, results: Trial) -> Bool {
     }
 }
 
+pub spec fn Plan.has_no_new_spares(self, results: Trial) -> Bool {
+  results.designs.size == @designs.size and every index, planned in @designs {
+    results.designs[index].specimens.size == planned.specimens.size + planned.spares.size
+  }
+}
+
 pub fn Plan.new_trial(self) -> Trial {
-  claim @describes(result)
+  claim @describes(result) and @has_no_new_spares(result)
 
   rules = Rules {
     target_strokes: @target_strokes,
@@ -77,12 +83,17 @@ pub fn Plan.new_trial(self) -> Trial {
     max_leak_ml_per_minute: @max_leak_ml_per_minute,
   }
 
-  Trial.new(rules, @designs.map(each => Design {
-    name: each.name,
-    survivors_needed: each.survivors_needed,
-    specimens: each.specimens.map(label => Specimen.new(label))
-      + each.spares.map(label => Specimen.spare(label)),
-  }))
+  Trial.new(rules, @designs.map(each => each.new_design()))
+}
+
+fn DesignPlan.new_design(self) -> Design {
+  claim result.places() == @specimens.size
+
+  placed = @specimens.map(label => Specimen.new(label))
+  unused = @spares.map(label => Specimen.spare(label))
+  prove placed.count(each => each.has_place) == placed.size
+  prove unused.count(each => each.has_place) == 0
+  Design { name: @name, survivors_needed: @survivors_needed, specimens: placed + unused }
 }
 
 // The plan doesn't describe the trial that has been saved.
@@ -121,9 +132,15 @@ fn DesignPlan.begins_with(self, seals: [Specimen]) -> Bool {
 // Gives the trial the spares that have been added since it was saved. They stay unused for now.
 pub fn Plan.add_new_spares(self, edit results: Trial) {
   proved require @describes(results)
-  claim @describes(results)
+  claim @describes(results) and @has_no_new_spares(results)
 
   for index, planned in @designs {
+    invariant @describes(results)
+    invariant every done in 0..index {
+      results.designs[done].specimens.size
+        == @designs[done].specimens.size + @designs[done].spares.size
+    }
+
     known = results.designs[index].specimens.size - planned.specimens.size
     results.add_spares(index, planned.spares[known..])
   }

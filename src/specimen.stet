@@ -34,8 +34,8 @@ pub type Specimen {
   pub readonly replaces: Text? = none,  // the label of the seal whose place it took
 }
   claim 0 <= @sound_at <= @wear.confirmed
-  claim (@rig is none)
-    == (@state is :waiting | :unused or (@state is :spoiled and @wear.session is none))
+  claim if @state is not :spoiled { (@state is :waiting | :unused) == (@rig is none) }
+  claim if @state is :spoiled and @wear.session is none { @rig is none }
   claim if @wear.session is none { @fault_count is none }
   claim if @is_taken_out { @wear.session is not none }
   claim if @state is :waiting | :on_rig | :survived | :leaked { @has_place }
@@ -57,6 +57,12 @@ pub fn Specimen.new(label: Str) -> Specimen {
 }
 
 pub fn Specimen.spare(label: Str) -> Specimen {
+  claim every life: Size {
+    every rules: Rules {
+      truth.is_true_to(result, truth.Seal { life, earlier: 0 }, rules)
+    }
+  }
+
   Specimen { ..Specimen.new(label), state: :unused, has_place: false }
 }
 
@@ -184,6 +190,8 @@ pub fn Specimen.observe(edit self, status: Status, rules: Rules) {
 // Orders as many strokes as are allowed, and returns the count to stop at, or none if a leak check
 // has to come first.
 pub fn Specimen.order_strokes(edit self, rules: Rules, strokes_ahead: Strokes) -> Int? {
+  require @state is not :unused
+
   // Only the highest order changes, so the bounds on its real strokes stay as they were.
   claim self == Specimen { ..old self, wear: @wear }
   claim @wear.confirmed == old @wear.confirmed and @wear.unconfirmed == old @wear.unconfirmed

@@ -13,7 +13,9 @@ fn Store.file(self) -> Path { "{@folder}/trial.json" }
 
 // Returns the saved trial with any new spares, or a new one if none has been saved.
 pub fn Store.load(self, wanted: Plan) -> Trial {
-  claim if succeeds { wanted.describes(result) }
+  claim if succeeds {
+    wanted.describes(result) and wanted.has_no_new_spares(result)
+  }
 
   contents = io.read(@file()) catch io.Error { reason: :missing, .. } { return wanted.new_trial() }
   var saved = json.decode_saved<Trial>(contents) catch e {

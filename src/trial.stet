@@ -1,10 +1,11 @@
 // The whole state of a trial, and the choice of each rig's next order. It uses no ports.
 import json { Json }
 import ./allocation {
-  has_work, have_same_terms, holds, is_assigned, is_free, is_order_for, was_fair_choice,
+  has_rig, has_work, have_same_terms, holds, is_assigned, is_free, is_order_for, was_fair_choice,
 }
 import ./design { Design }
 import ./evidence
+import ./places
 import ./protocol { Order, Status }
 import ./specimen { Rules, Specimen, Strokes }
 import ./truth
@@ -63,6 +64,15 @@ pub fn Trial.new(rules: Rules, take designs: List<Design>) -> Trial {
 
 pub fn Trial.add_spares(edit self, index: Size, labels: [Text]) {
   require index < @designs.size
+  claim @rules == old @rules and only_changes(index, old @designs, @designs)
+  claim @designs[index].name == (old @designs)[index].name
+  claim @designs[index].survivors_needed == (old @designs)[index].survivors_needed
+  claim @designs[index].specimens
+    == (old @designs)[index].specimens + labels.map(label => Specimen.spare(label))
+
+  // They add no place, and don't reopen a design that has its verdict.
+  claim places.count(@designs[index]) == places.count((old @designs)[index])
+  claim @designs[index].is_undecided() == (old @designs)[index].is_undecided()
 
   @designs[index].specimens.append(labels.map(label => Specimen.spare(label)))
 }
@@ -70,6 +80,27 @@ pub fn Trial.add_spares(edit self, index: Size, labels: [Text]) {
 // Applies the plan's edits to one design as a run starts, unless it has its verdict.
 pub fn Trial.amend(edit self, index: Size, spoiled: [Text]) {
   require index < @designs.size
+  claim @rules == old @rules and have_same_terms(old @designs, @designs)
+  claim only_changes(index, old @designs, @designs)
+
+  // Spoiling never erases a leak, and never counts as one.
+  claim failures(@designs[index]) == failures((old @designs)[index])
+
+  claim if (old @designs)[index].is_undecided() {
+    not places.wastes_a_spare(@designs[index])
+  } else {
+    @designs[index] == (old @designs)[index]
+  }
+
+  // Exactly the unfinished seals that are named are spoiled, and they keep their counts.
+  claim every at, was in (old @designs)[index].specimens {
+    now = @designs[index].specimens[at]
+    if (old @designs)[index].is_undecided() and places.is_to_be_spoiled(was, spoiled) {
+      places.is_spoiling(was, now)
+    } else {
+      now == was or places.is_handover(was, now)
+    }
+  }
 
   edit tried = @designs[index]
   if not tried.is_undecided() { return }
@@ -161,8 +192,13 @@ pub fn Trial.retire(edit self, rig: Str) {
   claim @rules == old @rules and have_same_terms(old @designs, @designs)
   claim every index, was in old @designs { failures(@designs[index]) == failures(was) }
   claim is_free(@designs, rig)
+  claim every other: Text {
+    if is_free(old @designs, other) { is_free(@designs, other) }
+  }
 
-  // Its own specimen keeps its counts, and no other is touched.
+  claim places.uses_spares(old @designs, @designs)
+
+  // Its own specimen keeps its counts, and no other is touched, except to fill a place.
   claim every index, tried in old @designs {
     every at, was in tried.specimens {
       now = @designs[index].specimens[at]
@@ -171,7 +207,7 @@ pub fn Trial.retire(edit self, rig: Str) {
           and now.wear == was.wear
           and evidence.has_same_checks(was, now)
       } else {
-        now == was
+        now == was or (has_rig(tried, rig) and places.is_handover(was, now))
       }
     }
   }
@@ -199,7 +235,7 @@ pub fn Trial.step(edit self, status: Status, strokes_ahead: Strokes) -> Order {
   claim @rules == old @rules and have_same_terms(old @designs, @designs)
 
   // The rig's own specimen changes only as its status shows. Any other is left alone, unless it's
-  // given to this rig.
+  // given to this rig, or a place in that specimen's design is filled.
   claim every index, tried in old @designs {
     every at, was in tried.specimens {
       now = @designs[index].specimens[at]
@@ -212,10 +248,14 @@ pub fn Trial.step(edit self, status: Status, strokes_ahead: Strokes) -> Order {
           )
           and truth.stays_true(was, now, status, @rules)
       } else {
-        now == was or is_assigned(status.rig, was, now)
+        now == was
+          or is_assigned(status.rig, was, now)
+          or (has_rig(tried, status.rig) and places.is_handover(was, now))
       }
     }
   }
+
+  claim places.uses_spares(old @designs, @designs)
 
   // Every order but `stop` is for the specimen that the rig now holds, of an undecided design.
   claim (result is :stop) == is_free(@designs, status.rig)
@@ -242,12 +282,14 @@ pub fn Trial.step(edit self, status: Status, strokes_ahead: Strokes) -> Order {
   // design.
   claim every index, tried in old @designs {
     every at, was in tried.specimens {
-      if was.state is :waiting and @designs[index].specimens[at].state is not :waiting {
+      if was.state is :waiting | :unused
+          and @designs[index].specimens[at].state is not :waiting | :unused {
         result == :fit(was.label)
           and status.fault is none
           and @miscounted.get(status.rig) != status.session
           and was_fair_choice(@designs, index, status.rig)
           and every earlier in tried.specimens[..at] { earlier.state is not :waiting }
+          and every earlier in @designs[index].specimens[..at] { earlier.state is not :waiting }
       }
     }
   }
@@ -297,6 +339,10 @@ pub fn Trial.step(edit self, status: Status, strokes_ahead: Strokes) -> Order {
   }
 
   if @fault_of(status) is none { @assign_next(status.rig) } else { :stop }
+}
+
+spec fn only_changes(changed: Int, was: [Design], now: [Design]) -> Bool {
+  now.size == was.size and every index, tried in was { index == changed or now[index] == tried }
 }
 
 spec fn failures(of: Design) -> Int { of.specimens.count(each => each.state is :leaked) }

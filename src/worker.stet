@@ -4,6 +4,7 @@ import semaphore
 import system
 import tasks
 import ./allocation
+import ./places
 import ./plan { Plan }
 import ./protocol { Order, Status }
 import ./report
@@ -81,10 +82,19 @@ fn Worker.resume(self) -> Trial {
     }
   }
 
+  // No design starts the run with both an empty place and an unused spare.
+  claim if succeeds {
+    every tried in result.designs { not (tried.is_undecided() and places.wastes_a_spare(tried)) }
+  }
+
   loaded = @disk.load(@wanted)
   var results = copy loaded
   for index, planned in @wanted.designs { results.amend(index, planned.spoiled) }
-  for each in @wanted.rigs {
+  for at, each in @wanted.rigs {
+    invariant every earlier in @wanted.rigs[..at] {
+      if earlier.is_retired { allocation.is_free(results.designs, earlier.name) }
+    }
+
     if each.is_retired { results.retire(each.name) }
   }
 
