@@ -25,8 +25,8 @@ The report has a section like this for each design:
 | Verdict | Meaning |
 |-|-|
 | passed | Enough specimens passed a leak check at the target. |
-| failed | So many leaked within the target that the rest couldn't be enough. |
-| inconclusive | It can't pass, but only because of a rig fault, the deadline, or a leak that may have come after the target. |
+| failed | So many leaked within the target that its other places couldn't be enough. |
+| inconclusive | It can't pass, but only because of a rig fault, a spoiled seal, the deadline, or a leak that may have come after the target. |
 | undecided | Its trial is still going. |
 
 A failure's range runs from the confirmed strokes at the last check that it passed, to the most that it can have had when the leak was found.
@@ -41,17 +41,38 @@ A specimen that's "to be refitted" was running until its rig showed another spec
 | `target_strokes` | What a specimen has to survive |
 | `check_every_strokes` | How often it's paused for a leak check |
 | `max_leak_ml_per_minute` | A larger leak than this is a failure |
-| `designs` | Each has a `name`, `survivors_needed`, and the labels of its `specimens` |
+| `designs` | Each has a `name`, `survivors_needed`, and the labels of its `specimens`. It may also have [`spares` and `spoiled`](#spares-and-spoiled-seals) |
 | `rigs` | Each has a `name` and a `url`. Add `"is_retired": true` to give up on one |
 | `deadline` | When to stop, such as `2027-03-01T17:00:00Z` |
 | `poll_seconds` | How often each rig is read. The default is 10 |
 | `strokes_ahead` | How far a rig may pump beyond its last saved count, and so the most that a power cut can lose. The default is 100. Keep it above what a rig pumps between two polls |
 
-The first four are fixed once the trial has begun. To change the others, edit the plan and restart the worker. [RIGS.md](RIGS.md) says what a rig's controller has to do, and all that follows assumes that it does so.
+The first four are fixed once the trial has begun, apart from `spares` and `spoiled`. To change the rest, edit the plan and restart the worker. [RIGS.md](RIGS.md) says what a rig's controller has to do, and all that follows assumes that it does so.
 
 A rig's status has to give its `fault_count`, or a breakdown could pass for a power cut. Nothing is counted from a status without it. That rig is treated as silent, the log says so once, and the others carry on. It's used as usual once it gives the count.
 
 A specimen stays with a silent rig until the rig answers or is retired, so one dead rig can hold up a verdict. Retiring the rig frees it: add `"is_retired": true` and restart the worker. A specimen that was never seen fitted then waits for another rig, and one that was is stopped as by a rig fault.
+
+## Spares and spoiled seals
+A design has as many places as `specimens`, and that's the 4 in "0 of 4 survived". It may have two more lists of labels:
+
+    {"name": "Leather", "survivors_needed": 2, "specimens": ["L1", "L2"],
+     "spares": ["S1", "S2"], "spoiled": ["L1"]}
+
+- `spares` are seals kept in reserve, each with a label of its own. They add no places, so `survivors_needed` can't count on them. Once the trial has begun, you can add spares at the end, but not remove, rename or reorder them.
+- `spoiled` names those of the design's specimens and spares that were damaged or mislaid in handling. Such a seal keeps its counts, frees its rig, and is neither a survivor nor a failure. **Taking it off the list doesn't undo that.** A seal that has survived, leaked or been stopped by a rig fault stays as it is, and a spoiled unused spare is skipped.
+
+When a specimen is spoiled or stopped by a rig fault, the first unused spare takes its place at once, and the log says "S1 replaces L1". The spare starts from no strokes, waits behind the design's other specimens, and may be replaced in turn. A seal that leaked, or that the deadline stopped, is never replaced.
+
+    Leather: undecided (0 of 2 survived, 2 needed)
+      L1  north  spoiled: 150 confirmed strokes, sound at 100
+      L2  north  to be fitted
+      S1  -      waiting for a rig (replaces L1)
+      S2  -      unused spare
+
+Edits take effect when `run` starts, even past the deadline. Each undecided design has its seals spoiled and its empty places filled, in the report's order, before its verdict is drawn. Retired rigs then give up their specimens. Until then, `report` shows new spares as unused, and ignores new entries in `spoiled`.
+
+With no spare left, a place stays empty until you add one. But a design that has passed or been dropped stays so. If it can't do without a seal, add the spare before or in the same edit as you spoil that seal or retire its rig.
 
 ## What's proved
 **Each reading of a rig.** These hold for `Trial.step`, which the worker calls, from any state of the trial. The rules are spelled out in [evidence.stet](src/evidence.stet) and [allocation.stet](src/allocation.stet).
@@ -60,21 +81,28 @@ A specimen stays with a silent rig until the rig answers or is retired, so one d
 - Strokes are confirmed exactly when they were ordered, and then read in the same counter session from a rig that holds the specimen and shows no fault. A reset confirms none.
 - A specimen that has been seen fitted is put down to a rig fault exactly when its rig shows one, miscounts it or is retired. A rig shows a fault by reporting it, or by a change in its `fault_count` since then.
 - If the rig's own specimen has been seen fitted and isn't finished, it's marked as taken out exactly when the reading doesn't show it. The words for a marked specimen never begin with "running", and those for an unmarked one never begin with "to be refitted". That the report prints those words is only tested.
-- A reading changes only that rig's specimen and the one that it's given next, and never a design that has passed or been dropped. A rig holds at most one specimen of the undecided designs.
+- A reading changes only that rig's specimen and the one that it's given next, apart from passing empty places to spares in the first one's design. It never changes a design that has passed or been dropped. A rig holds at most one specimen of the undecided designs.
 - An order to fit, pump or check is for that specimen. A pump order is recorded, and goes no further than `strokes_ahead`, the next check or the target.
 - Only a healthy rig is given a specimen, and it's told to stand idle only if no undecided design has one waiting. It gets a design that it has had least often.
 
 **The real seals.** [truth.stet](src/truth.stet) supposes that a seal leaks once it's past its life, that a healthy rig's gauge and counter are right, and that no rig pumps past its highest order.
 - A new specimen's record is true, and each reading keeps it so, wherever a reset caught the pump. That means that at the latest count taken, its real strokes are between its confirmed count and its upper bound, that a failure's life ended within its range, and that a survivor really lasted to the target.
-- If the records are true, a design with enough good seals is never called failed, and one with too few never passes.
+- If the records are true, a design with enough good seals is never called failed, and one with too few never passes. That counts the seals that have its places, and not unused spares or seals that were replaced.
 
 **Verdicts.**
 - A design passes exactly when it has enough survivors. Before the deadline, it's dropped exactly when its survivors and remaining specimens are too few.
-- It's called failed exactly when the leaks that can't have been past the target leave too few, whatever the faults or the deadline.
+- It's called failed exactly when the leaks that can't have been past the target leave too few places, whatever the faults or the deadline.
+
+**Spares and spoiling.** The rules are in [places.stet](src/places.stet).
+- A design always has as many places as the plan gives it specimens, and its survivors, leaks and unfinished specimens together never outnumber them. Only a seal that's spoiled or stopped by a rig fault gives up its place.
+- No reading, retirement or spoiling drops a design while it has both an empty place and an unused spare, and no undecided design starts a run with both.
+- When places are filled, the first unused spare replaces the first seal whose place is empty, and so on in order.
+- Of the seals that it's told to spoil, an undecided design spoils exactly those that haven't finished, and they keep their counts. Spoiling never erases a leak, and never counts as one.
+- Spoiling changes nothing in a design that has its verdict, and new spares don't reopen it.
 
 **The worker.**
 - An order to fit, pump or check is sent only to the rig whose status led to it, for that session, and only once all that the reading changed has been saved. The step uses the plan's `strokes_ahead`.
-- A trial is loaded only if it has the plan's target, check interval, leak limit, designs and specimens. Comparing it with the plan fails only if one of those differs, or a rig that holds a specimen has left the plan.
+- A trial is loaded only if it has the plan's target, check interval, leak limit, designs and specimens, and the plan's spares begin with its own. Comparing it with the plan fails only if one of those differs, or a rig that holds a specimen has left the plan.
 - The worker is handed exactly the rigs that aren't retired. The retired ones give up their specimens before any rig is driven.
 - A worker that has the trial's lock goes on to stop the rigs whether it succeeds or fails, and one without the lock never does. That the stop reaches each rig is only tested.
 
@@ -83,10 +111,11 @@ The proofs cover one reading or one call at a time, and the calls that return. T
 ## What's only tested
 - That a save survives a power cut and reads back the same, and that the rigs' tasks, and two workers, don't overwrite each other's changes.
 - Reading the plan, the HTTP calls to rigs, refusing a status that has no `fault_count`, and the wording and numbers in the report and the log.
+- That `run` applies each design's own `spoiled` list, before retired rigs give up their specimens, and that `report` doesn't.
 - That no name in the plan can add a line to the report, or send a control character to the terminal.
 - All that concerns time: that trials reach an end, whether a report says that the deadline has come, the poll interval, that a rig leaves a decided design at once, and stopping at the deadline, at a signal or when a save fails.
 
-The tests compare results with fake rigs that know each seal's real life, under power cuts, kills, disk failures, and lost or late calls. Some of those rigs take several polls to fit a specimen or finish a check, and power cuts and verdicts come in between. It hasn't been run on real rigs.
+The tests compare results with fake rigs that know each seal's real life, under power cuts, kills, disk failures, and lost or late calls. Some of those rigs take several polls to fit a specimen or finish a check, and power cuts and verdicts come in between. Replacements and verdicts are also compared with a plain model. It hasn't been run on real rigs.
 
 ## What's checked at run time
-It checks the plan, and that each counter neither runs backward nor passes its order. It refuses a saved trial that has the wrong layout, counts that contradict each other, a rig with two specimens, or a survivor that wasn't sound at the target.
+It checks the plan, and that each counter neither runs backward nor passes its order. It refuses a saved trial that has the wrong layout, counts that contradict each other, a rig with two specimens, an unused spare with strokes, or a survivor that wasn't sound at the target.
