@@ -1,13 +1,13 @@
 # Notes
 
 ## Open questions
-None.
+- Should `--round` round a failure's range outward? The ticket asks for the nearest multiple of every count, but that can break rule 4. A seal that was sound at 1,600 and leaked by 2,400 would have "failed between 2,000 and 2,000 strokes", though it may have failed at 1,700 or 2,300. Rule 4 is kept, so with `--round 1000` it "failed between 1,000 and 3,000 strokes". An end differs from the ticket's only where its nearest multiple would narrow the range, and none of the ticket's cases has such an end.
 
 ## Rules that must always hold
 1. A specimen that was stopped by a rig fault or the deadline is never counted as a failed seal.
 2. Only confirmed strokes count toward survival, even when a counter resets.
 3. A design is dropped only when its remaining specimens can't supply enough survivors, and passes only when it has them. An unused spare isn't a remaining specimen.
-4. Each failure really happened within the range of strokes that the report gives.
+4. Each failure really happened within the range of strokes that the report gives, rounded or not.
 5. No rig is given more work on a design that has its verdict, and no healthy rig is idle while a specimen is waiting.
 6. A power cut, of a rig or of the worker, loses no result and counts no stroke twice.
 7. A rig holds at most one specimen of the designs that are undecided.
@@ -18,6 +18,8 @@ None.
 12. No design gets dropped while it has both an empty place and an unused spare.
 13. Spoiling never erases a leak, and never counts as one.
 14. A design that has passed or been dropped stays so, whatever is added to `spares` or `spoiled`.
+15. Rounding changes no verdict, and nothing that's saved.
+16. Without `--round`, the report is exact. So are `run`'s report and its log.
 
 ## Other rules
 - Each rig has a small controller that speaks HTTP, as RIGS.md describes.
@@ -48,4 +50,6 @@ None.
 - A label may be in `spoiled` twice. The log has a line for each seal when it's spoiled, and none for an entry that changes nothing.
 - A new spare is fixed once `run` has saved it, even in a design that has its verdict. Until then it can be removed, renamed or reordered.
 - The report shows a design's name, a label and a rig's name alike. Each control character, line separator or direction override becomes one "�", and the invisible marks U+200E, U+200F and U+061C are left out. Names are still accepted, saved and compared as they were written.
+- `report --round N` rounds the start of a failure's range down and its end up. Every other count on a seal's line goes to the nearest multiple of N, apart from a survivor's, and a half goes up.
+- Wording goes by the exact counts. So a rounded line may say "sound at 0", or show a count at or past the target for a seal that hasn't reached it.
 - If the trial can't be loaded or saved, the worker stops the rigs and exits. Only one worker can run a trial at a time, and one that's refused leaves the rigs alone.
