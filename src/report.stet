@@ -1,19 +1,23 @@
 // Puts a trial into words.
 import unicode
 import ./design { Design }
-import ./specimen { Rules, Specimen }
+import ./rounding
+import ./specimen { Rules, Specimen, Strokes }
 import ./trial { Trial }
 
 // Why a design's unfinished specimens are unfinished.
 type Reason = in_progress | not_needed | deadline
 
-fn progress(seal: Specimen) -> Text {
-  confirmed = "{seal.wear.confirmed.with_commas()} confirmed strokes"
+fn figure(count: u64) -> Text { "{count}".with_commas() }
+
+fn progress(seal: Specimen, step: Strokes) -> Text {
+  confirmed = "{figure(rounding.nearest(seal.wear.confirmed, step))} confirmed strokes"
   if seal.sound_at == 0 { return "{confirmed}, not checked" }
-  "{confirmed}, sound at {seal.sound_at.with_commas()}"
+  "{confirmed}, sound at {figure(rounding.nearest(seal.sound_at, step))}"
 }
 
-fn outcome(seal: Specimen, rules: Rules, reason: Reason) -> Text {
+// The counts are shown as multiples of `step`, but the wording goes by the exact ones.
+fn outcome(seal: Specimen, rules: Rules, reason: Reason, step: Strokes) -> Text {
   // A specimen that has been taken out is never called running, and no other is to be refitted.
   claim if seal.is_taken_out { not result.starts_with("running") }
   claim result.starts_with("to be refitted")
@@ -22,35 +26,43 @@ fn outcome(seal: Specimen, rules: Rules, reason: Reason) -> Text {
   match seal.state {
     :survived => "survived {seal.wear.confirmed.with_commas()} strokes"
     :leaked => {
-      range = "{seal.sound_at.with_commas()} and {seal.wear.at_most().with_commas()}"
+      (low, high) = rounding.failure_range(seal, step)
       doubt = if seal.surely_missed_target(rules) { "" } else { ", perhaps past the target" }
-      "failed between {range} strokes{doubt}"
+      "failed between {figure(low)} and {figure(high)} strokes{doubt}"
     }
-    :rig_fault => "stopped by a rig fault: {progress(seal)}"
-    :spoiled => if seal.wear.session is none { "spoiled" } else { "spoiled: {progress(seal)}" }
+    :rig_fault => "stopped by a rig fault: {progress(seal, step)}"
+    :spoiled => if seal.wear.session is none {
+      "spoiled"
+    } else {
+      "spoiled: {progress(seal, step)}"
+    }
     :unused => "unused spare"
-    :waiting | :on_rig => unfinished_outcome(seal, reason)
+    :waiting | :on_rig => unfinished_outcome(seal, reason, step)
   }
 }
 
-fn unfinished_outcome(seal: Specimen, reason: Reason) -> Text {
+fn unfinished_outcome(seal: Specimen, reason: Reason, step: Strokes) -> Text {
   was_fitted = seal.wear.session is not none
   match reason {
-    :in_progress if seal.is_taken_out => "to be refitted: {progress(seal)}"
-    :in_progress if was_fitted => "running: {progress(seal)}"
+    :in_progress if seal.is_taken_out => "to be refitted: {progress(seal, step)}"
+    :in_progress if was_fitted => "running: {progress(seal, step)}"
     :in_progress => if seal.state is :waiting { "waiting for a rig" } else { "to be fitted" }
-    :not_needed => if was_fitted { "no longer needed: {progress(seal)}" } else { "not needed" }
-    :deadline if was_fitted => "stopped by the deadline: {progress(seal)}"
+    :not_needed => if was_fitted {
+      "no longer needed: {progress(seal, step)}"
+    } else {
+      "not needed"
+    }
+    :deadline if was_fitted => "stopped by the deadline: {progress(seal, step)}"
     :deadline => "not started by the deadline"
   }
 }
 
-fn row_of(seal: Specimen, rules: Rules, reason: Reason) -> List<Text> {
+fn row_of(seal: Specimen, rules: Rules, reason: Reason, step: Strokes) -> List<Text> {
   origin = if seal.replaces is some(lost) { " (replaces {lost})" } else { "" }
-  ["  {seal.label}", seal.rig else "-", outcome(seal, rules, reason) + origin]
+  ["  {seal.label}", seal.rig else "-", outcome(seal, rules, reason, step) + origin]
 }
 
-fn section(tried: Design, rules: Rules, is_past_deadline: Bool) -> Text {
+fn section(tried: Design, rules: Rules, is_past_deadline: Bool, step: Strokes) -> Text {
   reason: Reason = if not tried.is_undecided() {
     :not_needed
   } else if is_past_deadline {
@@ -59,7 +71,7 @@ fn section(tried: Design, rules: Rules, is_past_deadline: Bool) -> Text {
     :in_progress
   }
 
-  rows = tried.specimens.map(seal => row_of(seal, rules, reason))
+  rows = tried.specimens.map(seal => row_of(seal, rules, reason, step))
   verdict = tried.verdict(rules, is_past_deadline).name
   tally = "{tried.survivors()} of {tried.places()} survived, {tried.survivors_needed} needed"
 
@@ -68,10 +80,16 @@ fn section(tried: Design, rules: Rules, is_past_deadline: Bool) -> Text {
   unicode.format_table([heading], []) + unicode.format_table(rows, [])
 }
 
-pub fn text(results: Trial, is_past_deadline: Bool) -> Text {
-  var report = "Target: {Int(results.rules.target_strokes).with_commas()} strokes\n"
+pub fn text(results: Trial, is_past_deadline: Bool, round_to: Strokes? = none) -> Text {
+  note = if round_to is some(step) {
+    " (counts rounded to multiples of {figure(step)})"
+  } else {
+    ""
+  }
+
+  var report = "Target: {figure(results.rules.target_strokes)} strokes{note}\n"
   for tried in results.designs {
-    report.add("\n{section(tried, results.rules, is_past_deadline)}")
+    report.add("\n{section(tried, results.rules, is_past_deadline, round_to else rounding.exact)}")
   }
 
   report
@@ -101,7 +119,7 @@ pub fn news(before: Trial, after: Trial) -> List<Text> {
 }
 
 fn change_in(was: Specimen, seal: Specimen, rules: Rules) -> Text? {
-  if seal.state != was.state { return outcome(seal, rules, :in_progress) }
+  if seal.state != was.state { return outcome(seal, rules, :in_progress, rounding.exact) }
   if seal.sound_at != was.sound_at { return "sound at {seal.sound_at.with_commas()} strokes" }
   if was.wear.session is none or seal.wear.session == was.wear.session { return none }
 

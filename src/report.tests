@@ -111,6 +111,19 @@ test "a power cut straight after a check doesn't hide a leak that came before th
 type RigName = north | south
 type Mishap = nothing | taken_out | swapped | power_cut | breakdown
 
+fn Story.suffer(edit self, rig: RigName, mishap: Mishap) {
+  match mishap {
+    :nothing => {}
+    :taken_out => @rigs.swap_specimen(rig.name, none)
+    :swapped => @rigs.swap_specimen(rig.name, "spare")
+    :power_cut => @rigs.cut_power(rig.name)
+    :breakdown => {
+      @rigs.break_down(rig.name)
+      @rigs.repair(rig.name)
+    }
+  }
+}
+
 fn Story.expect_report_of_last_readings(self) {
   tried = @results.designs[0]
   for is_past_deadline in [false, true] {
@@ -137,17 +150,7 @@ test "a specimen is running exactly when its rig's latest reading shows it" (
 
   // Generated lists are short, so they're repeated to reach the verdict.
   for (rig, mishap) in mishaps + mishaps + mishaps {
-    match mishap {
-      :nothing => {}
-      :taken_out => story.rigs.swap_specimen(rig.name, none)
-      :swapped => story.rigs.swap_specimen(rig.name, "spare")
-      :power_cut => story.rigs.cut_power(rig.name)
-      :breakdown => {
-        story.rigs.break_down(rig.name)
-        story.rigs.repair(rig.name)
-      }
-    }
-
+    story.suffer(rig, mishap)
     for _ in 0..3 {
       story.play(1)
       story.expect_report_of_last_readings()
@@ -203,4 +206,63 @@ test "the label that a spare replaces can't add a line, or reach the terminal as
   report = text(results, false)
   expect report.lines().size == 5 and report.contains("waiting for a rig (replaces L1�")
   expect report.chars.all(each => each == '\n' or not each.is_unsafe_to_print())
+}
+
+test "a rounded range still holds the failure, where the nearest multiples wouldn't" {
+  var story = Story.new([("L1", 1100)], 1)
+  story.play(20)
+  for (step, range) in [
+    (1, "1,000 and 2,000"),
+    (300, "900 and 2,100"),  // These are the nearest multiples.
+    (600, "600 and 2,400"),  // The nearest are 1,200 and 1,800.
+    (1500, "0 and 3,000"),   // The nearest are both 1,500.
+    (5000, "0 and 5,000"),   // The nearest are both 0.
+  ] {
+    expect text(story.results, false, u32(step)).ends_with("failed between {range} strokes\n")
+  }
+}
+
+// Returns the exact report's line as it should be rounded, going by its words alone.
+fn rounded_by_hand(line: Str, step: Int) -> Text {
+  if not line.starts_with("  ") or line.contains("survived") { return line }
+
+  words = line.split(' ').list()
+  var rounded = List<Text>()
+  for at, word in words {
+    count = word.replace(",", "").to_int() else {
+      rounded.push(word)
+      continue
+    }
+
+    below = count - count % step
+    above = if below == count { count } else { below + step }
+    shown = match words[at - 1] {
+      "between" => below
+      "and" => above
+      else => if count - below < above - count { below } else { above }
+    }
+
+    rounded.push(shown.with_commas())
+  }
+
+  rounded.join(" ")
+}
+
+type SmallStep = u32 where 1 <= it <= 5000
+
+test "rounding changes only the first line's note and the counts on the seals' lines" (
+  step: SmallStep,
+  mishaps: List<(RigName, Mishap)>,
+) {
+  var story = Story.new([("L1", 9999), ("L2", 1200), ("L3", 2100), ("L4", 9999)], 2)
+  for (rig, mishap) in mishaps + mishaps + mishaps {
+    story.suffer(rig, mishap)
+    story.play(3)
+    for is_past_deadline in [false, true] {
+      var expected =
+        text(story.results, is_past_deadline).lines().map(line => rounded_by_hand(line, step))
+      expected[0] += " (counts rounded to multiples of {Int(step).with_commas()})"
+      expect text(story.results, is_past_deadline, step) == expected.join("\n") + "\n"
+    }
+  }
 }
