@@ -51,5 +51,6 @@
 - A new spare is fixed once `run` has saved it, even in a design that has its verdict. Until then it can be removed, renamed or reordered.
 - The report shows a design's name, a label and a rig's name alike. Each control character, line separator or direction override becomes one "�", and the invisible marks U+200E, U+200F and U+061C are left out. Names are still accepted, saved and compared as they were written.
 - `report --round N` rounds the start of a failure's range down and its end up. Every other count on a seal's line goes to the nearest multiple of N, apart from a survivor's, and a half goes up.
+- `--round` is refused if it's given twice.
 - Wording goes by the exact counts. So a rounded line may say "sound at 0", or show a count at or past the target for a seal that hasn't reached it.
 - If the trial can't be loaded or saved, the worker stops the rigs and exits. Only one worker can run a trial at a time, and one that's refused leaves the rigs alone.

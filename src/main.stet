@@ -1,5 +1,5 @@
 // seal-trial run FOLDER
-// seal-trial report FOLDER
+// seal-trial report FOLDER [--round N]
 //
 // FOLDER has the operator's plan.json, and the worker keeps the trial in FOLDER/saved.
 import cli
@@ -11,6 +11,7 @@ import web
 import ./plan { Plan }
 import ./report
 import ./rig { Rig }
+import ./rounding
 import ./store { Store }
 import ./trial { Trial }
 import ./worker { Worker }
@@ -19,10 +20,15 @@ import ./worker { Worker }
 data Options { command: Command }
 
 type Command =
-  | run(folder: cli.File)     // start or resume the trial in FOLDER/plan.json
-  | report(folder: cli.File)  // print the results so far
+  | run(folder: cli.File)                    // start or resume the trial in FOLDER/plan.json
+  | report(folder: cli.File, ReportOptions)  // print the results so far, rounded with --round N
+
+data ReportOptions {
+  round_to: rounding.Step?,  // show counts of strokes as multiples of N
+}
 
 Options is cli.Cli { command as "COMMAND" }
+ReportOptions is cli.Cli { round_to as "--round N" }
 
 const failed: u8 = 1
 const bad_plan: u8 = 2
@@ -34,7 +40,7 @@ claim never uses web.Client.post except [Rig.send, Rig.stop]
 
 fn Options.folder(self) -> Path {
   match @command {
-    :run(folder) | :report(folder) => folder.path()
+    :run(folder) | :report(folder, _) => folder.path()
   }
 }
 
@@ -42,8 +48,8 @@ fn read_plan() -> Plan {
   settings.load(() => settings.read_json<Plan>("{cli.given<Options>().folder()}/plan.json"))
 }
 
-fn print_report(results: Trial, wanted: Plan) {
-  io.write_stdout(report.text(results, wanted.is_past_deadline(Clock.now())))
+fn print_report(results: Trial, wanted: Plan, round_to: rounding.Step?) {
+  io.write_stdout(report.text(results, wanted.is_past_deadline(Clock.now()), round_to))
 }
 
 fn run_trial(runner: Worker) -> u8 {
@@ -55,7 +61,7 @@ fn run_trial(runner: Worker) -> u8 {
   // This returns, and the signal takes the place of the exit code when main ends.
   if received is some(signal) { Signals.exit_with_signal(signal) }
 
-  print_report(results, runner.wanted)
+  print_report(results, runner.wanted, round_to: none)
   if results.undecided_count() > 0 { out_of_time } else { 0 }
 }
 
@@ -73,15 +79,15 @@ fn carry_out(options: Options, wanted: Plan) -> u8 {
   rigs = wanted.rigs.filter(each => not each.is_retired).map(each => Rig.new(each))
   match options.command {
     :run(_) => run_trial(Worker { wanted, rigs, disk })
-    :report(_) => {
-      print_report(disk.load(wanted), wanted)
+    :report(_, shown) => {
+      print_report(disk.load(wanted), wanted, shown.round_to)
       0
     }
   }
 }
 
 fn main() -> u8 {
-  options = cli.read<Options>("seal-trial") catch e { return cli.report(e) }
+  options = cli.read<Options>("seal-trial", reject_repeats: true) catch e { return cli.report(e) }
   wanted = read_plan() catch e { return io.report(bad_plan, "seal-trial: {e}") }
   carry_out(options, wanted) catch e {
     match e {

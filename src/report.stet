@@ -1,8 +1,8 @@
 // Puts a trial into words.
 import unicode
 import ./design { Design }
-import ./rounding
-import ./specimen { Rules, Specimen, Strokes }
+import ./rounding { Step }
+import ./specimen { Rules, Specimen }
 import ./trial { Trial }
 
 // Why a design's unfinished specimens are unfinished.
@@ -10,14 +10,14 @@ type Reason = in_progress | not_needed | deadline
 
 fn figure(count: u64) -> Text { "{count}".with_commas() }
 
-fn progress(seal: Specimen, step: Strokes) -> Text {
+fn progress(seal: Specimen, step: Step) -> Text {
   confirmed = "{figure(rounding.nearest(seal.wear.confirmed, step))} confirmed strokes"
   if seal.sound_at == 0 { return "{confirmed}, not checked" }
   "{confirmed}, sound at {figure(rounding.nearest(seal.sound_at, step))}"
 }
 
 // The counts are shown as multiples of `step`, but the wording goes by the exact ones.
-fn outcome(seal: Specimen, rules: Rules, reason: Reason, step: Strokes) -> Text {
+fn outcome(seal: Specimen, rules: Rules, reason: Reason, step: Step) -> Text {
   // A specimen that has been taken out is never called running, and no other is to be refitted.
   claim if seal.is_taken_out { not result.starts_with("running") }
   claim result.starts_with("to be refitted")
@@ -41,7 +41,7 @@ fn outcome(seal: Specimen, rules: Rules, reason: Reason, step: Strokes) -> Text 
   }
 }
 
-fn unfinished_outcome(seal: Specimen, reason: Reason, step: Strokes) -> Text {
+fn unfinished_outcome(seal: Specimen, reason: Reason, step: Step) -> Text {
   was_fitted = seal.wear.session is not none
   match reason {
     :in_progress if seal.is_taken_out => "to be refitted: {progress(seal, step)}"
@@ -57,12 +57,12 @@ fn unfinished_outcome(seal: Specimen, reason: Reason, step: Strokes) -> Text {
   }
 }
 
-fn row_of(seal: Specimen, rules: Rules, reason: Reason, step: Strokes) -> List<Text> {
+fn row_of(seal: Specimen, rules: Rules, reason: Reason, step: Step) -> List<Text> {
   origin = if seal.replaces is some(lost) { " (replaces {lost})" } else { "" }
   ["  {seal.label}", seal.rig else "-", outcome(seal, rules, reason, step) + origin]
 }
 
-fn section(tried: Design, rules: Rules, is_past_deadline: Bool, step: Strokes) -> Text {
+fn section(tried: Design, rules: Rules, is_past_deadline: Bool, step: Step) -> Text {
   reason: Reason = if not tried.is_undecided() {
     :not_needed
   } else if is_past_deadline {
@@ -80,14 +80,14 @@ fn section(tried: Design, rules: Rules, is_past_deadline: Bool, step: Strokes) -
   unicode.format_table([heading], []) + unicode.format_table(rows, [])
 }
 
-pub fn text(results: Trial, is_past_deadline: Bool, round_to: Strokes? = none) -> Text {
+pub fn text(results: Trial, is_past_deadline: Bool, round_to: Step? = none) -> Text {
   note = if round_to is some(step) {
-    " (counts rounded to multiples of {figure(step)})"
+    " (counts rounded to multiples of {step.with_commas()})"
   } else {
     ""
   }
 
-  var report = "Target: {figure(results.rules.target_strokes)} strokes{note}\n"
+  var report = "Target: {Int(results.rules.target_strokes).with_commas()} strokes{note}\n"
   for tried in results.designs {
     report.add("\n{section(tried, results.rules, is_past_deadline, round_to else rounding.exact)}")
   }

@@ -218,7 +218,7 @@ test "a rounded range still holds the failure, where the nearest multiples would
     (1500, "0 and 3,000"),   // The nearest are both 1,500.
     (5000, "0 and 5,000"),   // The nearest are both 0.
   ] {
-    expect text(story.results, false, u32(step)).ends_with("failed between {range} strokes\n")
+    expect text(story.results, false, step).ends_with("failed between {range} strokes\n")
   }
 }
 
@@ -248,7 +248,7 @@ fn rounded_by_hand(line: Str, step: Int) -> Text {
   rounded.join(" ")
 }
 
-type SmallStep = u32 where 1 <= it <= 5000
+type SmallStep = Int where 1 <= it <= 5000
 
 test "rounding changes only the first line's note and the counts on the seals' lines" (
   step: SmallStep,
@@ -261,7 +261,7 @@ test "rounding changes only the first line's note and the counts on the seals' l
     for is_past_deadline in [false, true] {
       var expected =
         text(story.results, is_past_deadline).lines().map(line => rounded_by_hand(line, step))
-      expected[0] += " (counts rounded to multiples of {Int(step).with_commas()})"
+      expected[0] += " (counts rounded to multiples of {step.with_commas()})"
       expect text(story.results, is_past_deadline, step) == expected.join("\n") + "\n"
     }
   }

@@ -1,4 +1,4 @@
-table Case        | count: Int                | step: Strokes | rounded: u64 {
+table Case        | count: Int                | step: Step    | rounded: u64 {
   down            | 73_412                    | 1000          | 73_000
   half            | 66_500                    | 1000          | 67_000
   small           | 499                       | 1000          | 0
