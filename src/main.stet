@@ -53,6 +53,9 @@ fn print_report(results: Trial, wanted: Plan, round_to: rounding.Step?) {
 }
 
 fn run_trial(runner: Worker) -> u8 {
+  // A run's report is never rounded.
+  claim before print_report(_, _, round_to) { round_to is none }
+
   (results, received) = sockets.until_signal([:int, :term, :hup], rig.call_timeout * 3, () => {
     // The worker logs a rig's trouble once, where the client would log it at every poll.
     with Http = client.new_pool(quiet: true) { runner.run() }
@@ -74,6 +77,9 @@ fn carry_out(options: Options, wanted: Plan) -> u8 {
     runner.rigs.map(each => each.name)
       == wanted.rigs.filter(each => not each.is_retired).map(each => each.name)
   }
+
+  // A report saves nothing, rounded or not.
+  claim if options.command is :report(_, _) { io.save never called }
 
   disk = Store.new(options.folder())
   rigs = wanted.rigs.filter(each => not each.is_retired).map(each => Rig.new(each))
