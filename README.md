@@ -2,8 +2,9 @@
 
 Pumps hand pump seals on several rigs at once, until each one leaks or reaches a target number of strokes. A design's trial ends as soon as it has enough survivors or can't get them, and its rigs move on to other designs.
 
-    seal-trial run FOLDER       # starts or resumes the trial in FOLDER/plan.json, and prints the report
-    seal-trial report FOLDER    # prints the results so far, even while it's running
+    seal-trial run FOLDER                 # starts or resumes the trial in FOLDER/plan.json, and prints the report
+    seal-trial report FOLDER              # prints the results so far, even while it's running
+    seal-trial report FOLDER --round N    # the same, with its counts rounded
 
 `run` logs what happens on standard error, including which specimen to fit in which rig. Ctrl-C stops the rigs and prints the results so far. After that or a power cut, run it again. It exits with 0 when every design has its verdict, 3 if the deadline came first, 2 for a mistake in the plan, and 1 for any other failure.
 
@@ -32,6 +33,21 @@ The report has a section like this for each design:
 A failure's range runs from the confirmed strokes at the last check that it passed, to the most that it can have had when the leak was found.
 
 A specimen that's "to be refitted" was running until its rig showed another specimen or none. That rig is waiting for a person to put it back.
+
+## Rounding the report
+`seal-trial report FOLDER --round 1000` shows each count of strokes on a seal's line as the nearest multiple of 1,000. A half goes up, and a small count may become 0.
+
+    Target: 200,000 strokes (counts rounded to multiples of 1,000)
+
+    Leather: undecided (0 of 3 survived, 2 needed)
+      L1  north  failed between 120,000 and 141,000 strokes
+      L2  south  stopped by a rig fault: 73,000 confirmed strokes, sound at 60,000
+      ...
+
+- **A failure's range is rounded outward,** so that the failure is still within it. 1,600 to 2,400 becomes 1,000 to 3,000.
+- The target, a survivor's count and the numbers in a design's heading aren't rounded.
+- Verdicts and wording go by the exact counts, including "not checked" and "perhaps past the target".
+- N is a whole number from 1 to 4,294,967,295. Anything else is refused with exit code 2. So is `--round` on `run`, whose report and log are always exact.
 
 ## The plan
 [demo/plan.json](demo/plan.json) is an example.
@@ -100,6 +116,11 @@ With no spare left, a place stays empty until you add one. But a design that has
 - Of the seals that it's told to spoil, an undecided design spoils exactly those that haven't finished, and they keep their counts. Spoiling never erases a leak, and never counts as one.
 - Spoiling changes nothing in a design that has its verdict, and new spares don't reopen it.
 
+**Rounding.** The rules are in [rounding.stet](src/rounding.stet).
+- Rounding a count gives the nearest multiple, and a half goes up.
+- Rounding a failure's range gives the narrowest range of multiples that covers the exact one. If the seal's record is true, its life ended within that range.
+- `run` never asks for a rounded report, and `report` never saves the trial.
+
 **The worker.**
 - An order to fit, pump or check is sent only to the rig whose status led to it, for that session, and only once all that the reading changed has been saved. The step uses the plan's `strokes_ahead`.
 - A trial is loaded only if it has the plan's target, check interval, leak limit, designs and specimens, and the plan's spares begin with its own. Comparing it with the plan fails only if one of those differs, or a rig that holds a specimen has left the plan.
@@ -111,6 +132,7 @@ The proofs cover one reading or one call at a time, and the calls that return. T
 ## What's only tested
 - That a save survives a power cut and reads back the same, and that the rigs' tasks, and two workers, don't overwrite each other's changes.
 - Reading the plan, the HTTP calls to rigs, refusing a status that has no `fault_count`, and the wording and numbers in the report and the log.
+- That the report prints the rounded counts in the right places, that `--round` changes no verdict or wording, that counts are exact without it and in the log, and that a wrong `--round` is refused.
 - That `run` applies each design's own `spoiled` list, before retired rigs give up their specimens, and that `report` doesn't.
 - That no name in the plan can add a line to the report, or send a control character to the terminal.
 - All that concerns time: that trials reach an end, whether a report says that the deadline has come, the poll interval, that a rig leaves a decided design at once, and stopping at the deadline, at a signal or when a save fails.
