@@ -91,22 +91,22 @@ Edits take effect when `run` starts, even past the deadline. Each undecided desi
 With no spare left, a place stays empty until you add one. But a design that has passed or been dropped stays so. If it can't do without a seal, add the spare before or in the same edit as you spoil that seal or retire its rig.
 
 ## What's proved
-**Each reading of a rig.** These hold for `Trial.step`, which the worker calls, from any state of the trial. The rules are spelled out in [evidence.stet](src/evidence.stet) and [allocation.stet](src/allocation.stet).
+**Each reading of a rig.** These hold for `Trial.step`, which takes in a rig's status and chooses its next order, from any state of the trial. The rules are spelled out in [evidence.stet](src/evidence.stet) and [allocation.stet](src/allocation.stet).
 - A specimen is marked as failed only by a leak over the limit, measured at its present count with the pump at rest, on a rig that shows no fault. Neither a reported fault nor retiring a rig adds to any design's failures.
-- A specimen survives only by passing such a check with at least the target in confirmed strokes. The result of a check that's due is never ignored.
+- A specimen survives only by passing such a check with at least the target in confirmed strokes. A check that's due is never ignored, unless the same reading shows a fault or a miscount, or doesn't show the specimen.
 - Strokes are confirmed exactly when they were ordered, and then read in the same counter session from a rig that holds the specimen and shows no fault. A reset confirms none.
 - A specimen that has been seen fitted is put down to a rig fault exactly when its rig shows one, miscounts it or is retired. A rig shows a fault by reporting it, or by a change in its `fault_count` since then.
-- If the rig's own specimen has been seen fitted and isn't finished, it's marked as taken out exactly when the reading doesn't show it. The words for a marked specimen never begin with "running", and those for an unmarked one never begin with "to be refitted". That the report prints those words is only tested.
-- A reading changes only that rig's specimen and the one that it's given next, apart from passing empty places to spares in the first one's design. It never changes a design that has passed or been dropped. A rig holds at most one specimen of the undecided designs.
-- An order to fit, pump or check is for that specimen. A pump order is recorded, and goes no further than `strokes_ahead`, the next check or the target.
-- Only a healthy rig is given a specimen, and it's told to stand idle only if no undecided design has one waiting. It gets a design that it has had least often.
+- An unfinished specimen that has been seen fitted counts as taken out exactly when its rig's reading doesn't show it. It's then never described as "running", and no other is described as "to be refitted".
+- A reading changes only the specimen that the rig holds and the one that it's given next, though it may also bring in spares for the held specimen's design. It never changes a design that has passed or been dropped. A rig holds at most one specimen of the undecided designs.
+- An order to fit, pump or check is for that specimen. A pump order is recorded, and goes no further than `strokes_ahead`, the next check or the target. The target is in confirmed strokes, so after a reset a seal may really be pumped past the target.
+- Only a healthy rig is given a specimen, and it's told to stand idle only if no undecided design has one waiting. Of the designs that do, it gets one that it has had least often.
 
-**The real seals.** [truth.stet](src/truth.stet) supposes that a seal leaks once it's past its life, that a healthy rig's gauge and counter are right, and that no rig pumps past its highest order.
-- A new specimen's record is true, and each reading keeps it so, wherever a reset caught the pump. That means that at the latest count taken, its real strokes are between its confirmed count and its upper bound, that a failure's life ended within its range, and that a survivor really lasted to the target.
-- If the records are true, a design with enough good seals is never called failed, and one with too few never passes. That counts the seals that have its places, and not unused spares or seals that were replaced.
+**The real seals.** [truth.stet](src/truth.stet) supposes that a seal leaks once it's past its life, that a healthy rig's gauge and counter are right, and that no rig pumps past its highest order. It also supposes that each seal starts unused, and is pumped only in its own rig. The worker knows a seal only by its label, so empty the rigs before a new trial that uses the same labels.
+- A specimen's record starts true, and each reading keeps it so, wherever a reset caught the pump. In a true record, a failure really happened within its range, and a survivor really lasted to the target. At its latest count, the seal had had all its confirmed strokes, and at most those in doubt besides.
+- If the records are true, a design with enough seals that would last to the target is never called failed, and one with too few never passes. That counts the seals that have its places, and not unused spares or seals that were replaced.
 
 **Verdicts.**
-- A design passes exactly when it has enough survivors. Before the deadline, it's dropped exactly when its survivors and remaining specimens are too few.
+- A design passes exactly when it has enough survivors. Before the deadline, it's dropped (called failed or inconclusive) exactly when its survivors and remaining specimens are too few.
 - It's called failed exactly when the leaks that can't have been past the target leave too few places, whatever the faults or the deadline.
 
 **Spares and spoiling.** The rules are in [places.stet](src/places.stet).
@@ -114,7 +114,7 @@ With no spare left, a place stays empty until you add one. But a design that has
 - No reading, retirement or spoiling drops a design while it has both an empty place and an unused spare, and no undecided design starts a run with both.
 - When places are filled, the first unused spare replaces the first seal whose place is empty, and so on in order.
 - Of the seals that it's told to spoil, an undecided design spoils exactly those that haven't finished, and they keep their counts. Spoiling never erases a leak, and never counts as one.
-- Spoiling changes nothing in a design that has its verdict, and new spares don't reopen it.
+- Spoiling changes nothing in a design that has passed or been dropped, and new spares don't reopen it.
 
 **Rounding.** The rules are in [rounding.stet](src/rounding.stet).
 - Rounding a count gives the nearest multiple, and a half goes up.
@@ -122,15 +122,17 @@ With no spare left, a place stays empty until you add one. But a design that has
 - `run` never asks for a rounded report, and `report` never saves the trial.
 
 **The worker.**
-- An order to fit, pump or check is sent only to the rig whose status led to it, for that session, and only once all that the reading changed has been saved. The step uses the plan's `strokes_ahead`.
-- A trial is loaded only if it has the plan's target, check interval, leak limit, designs and specimens, and the plan's spares begin with its own. Comparing it with the plan fails only if one of those differs, or a rig that holds a specimen has left the plan.
+- An order to fit, pump or check is sent only to the rig whose status led to it, and for that session. Each reading is taken in with the plan's `strokes_ahead`.
+- Such an order is sent only once all that the reading changed has been saved. The proof covers saving before sending. That the trial saved and the order sent are the ones that `Trial.step` gave is only tested.
+- A trial that's loaded has the plan's target, check interval, leak limit, designs, specimens and spares. A saved trial is refused as not matching the plan only if one of those differs, or a rig that holds a specimen has left the plan. New spares at the end of a list aren't a difference.
 - The worker is handed exactly the rigs that aren't retired. The retired ones give up their specimens before any rig is driven.
 - A worker that has the trial's lock goes on to stop the rigs whether it succeeds or fails, and one without the lock never does. That the stop reaches each rig is only tested.
 
-The proofs cover one reading or one call at a time, and the calls that return. They stop where a trial is handed to `Store.save`, an order to `Rig.send`, and a verdict or a range to the report.
+The proofs cover one reading or one call at a time, and the calls that return. They don't cover writing and reading the disk, calling the rigs, or printing the report.
 
 ## What's only tested
-- That a save survives a power cut and reads back the same, and that the rigs' tasks, and two workers, don't overwrite each other's changes.
+- That a save survives a power cut, and that `run` and `report` pick up the results that were saved.
+- That the rigs' tasks, and two workers, don't overwrite each other's changes. A second worker isn't kept out if `saved` or its `lock` file is removed or replaced during a run ([REVIEWS.md](REVIEWS.md)).
 - Reading the plan, the HTTP calls to rigs, refusing a status that has no `fault_count`, and the wording and numbers in the report and the log.
 - That the report prints the rounded counts in the right places, that `--round` changes no verdict or wording, that counts are exact without it and in the log, and that a wrong `--round` is refused.
 - That `run` applies each design's own `spoiled` list, before retired rigs give up their specimens, and that `report` doesn't.
