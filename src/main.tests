@@ -1,7 +1,8 @@
 // These tests run the real main on a simulated machine. Each begins on 2027-03-01 at 09:00 UTC.
+import file_details
 import json
 import server/scenarios {
-  CommandResult, FakeResponse, PeerRequest, Peers, becomes_true, checkpoint, move_clock,
+  CommandResult, FakeResponse, PeerRequest, Peers, becomes_true, checkpoint, main_host, move_clock,
   peer_address, power_loss, read_file, run_command, set_disk_fault, set_peer, start_command, wait,
   write_file,
 }
@@ -1412,5 +1413,59 @@ test "the help mentions --round" {
     for command in ["--help", "report --help"] {
       expect run_command(command).stdout.contains("--round N")
     }
+  })
+}
+
+fn rename(from: Path, to: Path) { main_host().run_function(() => io.rename(from, to)) }
+
+// Does what `ln -sfn` does.
+fn link(target: Path, at: Path) {
+  main_host().run_function(() => {
+    io.remove(at)
+    file_details.make_symlink(target, at)
+  })
+}
+
+fn plan_to_3000(rig: Str) -> Text {
+  one_seal_plan([rig]).replace(`"target_strokes": 300`, `"target_strokes": 3000`)
+}
+
+// Leather has failed in b, on south. In a, which hasn't begun, it would pass on north. `current`
+// is a link to a. Returns what b has saved.
+fn set_up_a_and_b() -> Text {
+  write_file("a/plan.json", plan_to_3000("north"))
+  write_file("b/plan.json", plan_to_3000("south"))
+  expect run_command("run b").stdout.contains("Leather: failed")
+  Peers.set_life("L1", 9999)
+  link("a", "current")
+  read_file("b/saved/trial.json") else panic("b saved nothing")
+}
+
+test "a worker stops, and leaves another trial alone, when its link is pointed at that trial" {
+  with_plan(() => {
+    results_of_b = set_up_a_and_b()
+    worker = start_command("run current")
+    wait(25s)
+    link("b", "current")
+    _ = worker.wait_for_exit(1h)
+    expect read_file("b/saved/trial.json") == results_of_b
+    expect worker.exit_code() == 1 and worker.stdout() == "" and are_all_stopped()
+    expect worker.stderr().contains("has been moved or replaced")
+    expect run_command("run a").stdout.contains("L1  north  survived 3,000 strokes")
+  })
+}
+
+test "a worker stops, and leaves another trial alone, when that trial is given its folder's name" {
+  with_plan(() => {
+    results_of_b = set_up_a_and_b()
+    worker = start_command("run a")
+    wait(25s)
+    rename("a", "old")
+    rename("b", "a")
+    _ = worker.wait_for_exit(1h)
+    expect read_file("a/saved/trial.json") == results_of_b
+    expect worker.exit_code() == 1 and worker.stdout() == "" and are_all_stopped()
+    expect worker.stderr().contains("has been moved or replaced")
+    expect run_command("run old").stdout.contains("L1  north  survived 3,000 strokes")
   })
 }
