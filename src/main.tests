@@ -1,6 +1,7 @@
 // These tests run the real main on a simulated machine. Each begins on 2027-03-01 at 09:00 UTC.
 import file_details
 import json
+import sim
 import server/scenarios {
   CommandResult, FakeResponse, PeerRequest, Peers, becomes_true, checkpoint, main_host, move_clock,
   peer_address, power_loss, read_file, run_command, set_disk_fault, set_peer, start_command, wait,
@@ -1467,5 +1468,53 @@ test "a worker stops, and leaves another trial alone, when that trial is given i
     expect worker.exit_code() == 1 and worker.stdout() == "" and are_all_stopped()
     expect worker.stderr().contains("has been moved or replaced")
     expect run_command("run old").stdout.contains("L1  north  survived 3,000 strokes")
+  })
+}
+
+// L1 survives at its first check, so there are few saves.
+fn plan_to_100(rig: Str) -> Text {
+  one_seal_plan([rig]).replace(`"target_strokes": 300`, `"target_strokes": 100`)
+}
+
+const most_file_operations = 150
+
+// Runs the command, and calls `meddle` just before its nth file operation, if it has that many.
+fn run_and_meddle(command: Str, nth: Int, meddle: concurrent fn()) -> CommandResult {
+  (ended, meddled) = sim.pause_at_file_operation(nth, 1m, () => run_command(command), _ => meddle())
+  if nth == most_file_operations { expect meddled is none }  // So no operation is left out.
+  ended
+}
+
+type Move = repoint_link | swap_folders | swap_saved
+
+test "wherever in a run its path comes to lead to another trial, that trial is left as it was" {
+  set_time_limit(120s)
+  move = each(Move.all)
+  nth = each(1..=most_file_operations)
+  with_plan(() => {
+    // The two plans have the same terms, and b is unfinished, so a's plan could take it further.
+    write_file("a/plan.json", plan_to_100("north"))
+    write_file("b/plan.json", plan_to_100("south").replace("2027-", "2020-"))
+    expect run_command("run b").exit_code == 3
+    results_of_b = read_file("b/saved/trial.json")
+    link("a", "current")
+
+    since = checkpoint()
+    _ = run_and_meddle("run current", nth, () => match move {
+      :repoint_link => link("b", "current")
+      :swap_folders => {
+        rename("a", "old")
+        rename("b", "a")
+      }
+      // Until a has saved, this would just give b's results to a's plan.
+      :swap_saved => if read_file("a/saved/trial.json") is not none {
+        rename("a/saved", "old")
+        rename("b/saved", "a/saved")
+      }
+    })
+
+    now_of_b = read_file("b/saved/trial.json") else read_file("a/saved/trial.json")
+    expect now_of_b == results_of_b and are_all_stopped()
+    expect since.outgoing_calls("POST /fit").all(call => call.peer == "north")
   })
 }
