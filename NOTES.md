@@ -20,6 +20,7 @@
 14. A design that has passed or been dropped stays so, whatever is added to `spares` or `spoiled`.
 15. Rounding changes no verdict, and nothing that's saved.
 16. Without `--round`, the report is exact. So are `run`'s report and its log.
+17. A worker never changes another trial's results.
 
 ## Other rules
 - Each rig has a small controller that speaks HTTP, as RIGS.md describes.
@@ -54,3 +55,6 @@
 - `--round` is refused if it's given twice.
 - Wording goes by the exact counts. So a rounded line may say "sound at 0", or show a count at or past the target for a seal that hasn't reached it.
 - If the trial can't be loaded or saved, the worker stops the rigs and exits. Only one worker can run a trial at a time, and one that's refused leaves the rigs alone.
+- A worker saves only in the `saved` folder that it began in. If its path no longer leads there, it stops the rigs and exits with 1.
+- `run` exits with 1 if its plan changes between being read and the lock being taken, since it may have been another trial's.
+- `saved` may be a link, but `trial.json` and `lock` may not.

@@ -4,6 +4,7 @@
 // FOLDER has the operator's plan.json, and the worker keeps the trial in FOLDER/saved.
 import cli
 import client
+import error
 import io
 import settings
 import sockets
@@ -38,6 +39,10 @@ const out_of_time: u8 = 3
 claim never uses Rig.send except [Worker.poll]
 claim never uses web.Client.post except [Rig.send, Rig.stop]
 
+// Results are written only in a folder that's held open, and never by a path.
+claim never uses files except [files.read, Store.lock, io.Folder.save]
+claim never uses io.Folder.save except [Store.save]
+
 fn Options.folder(self) -> Path {
   match @command {
     :run(folder) | :report(folder, _) => folder.path()
@@ -46,6 +51,16 @@ fn Options.folder(self) -> Path {
 
 fn read_plan() -> Plan {
   settings.load(() => settings.read_json<Plan>("{cli.given<Options>().folder()}/plan.json"))
+}
+
+// The plan was read before the lock was taken, and the path may have led to another trial then.
+fn lock_for(wanted: Plan, folder: Path) -> Store {
+  disk = Store.lock(folder)
+  if read_plan() != wanted {
+    fail error.other("the plan changed as the run began, so run it again")
+  }
+
+  disk
 }
 
 fn print_report(results: Trial, wanted: Plan, round_to: rounding.Step?) {
@@ -79,14 +94,16 @@ fn carry_out(options: Options, wanted: Plan) -> u8 {
   }
 
   // A report saves nothing, rounded or not.
-  claim if options.command is :report(_, _) { io.save never called }
+  claim if options.command is :report(_, _) { Store.lock never called and Store.save never called }
 
-  disk = Store.new(options.folder())
+  // A run that's refused the lock leaves the rigs alone.
+  claim before Worker.run(_) { Store.lock returned _ }
+
   rigs = wanted.rigs.filter(each => not each.is_retired).map(each => Rig.new(each))
   match options.command {
-    :run(_) => run_trial(Worker { wanted, rigs, disk })
+    :run(_) => run_trial(Worker { wanted, rigs, disk: lock_for(wanted, options.folder()) })
     :report(_, shown) => {
-      print_report(disk.load(wanted), wanted, shown.round_to)
+      print_report(store.peek(options.folder(), wanted), wanted, shown.round_to)
       0
     }
   }

@@ -5,34 +5,66 @@ import json
 import ./plan { Plan }
 import ./trial { Trial }
 
-pub type Store { folder: Path }
+const file_name = "trial.json"
 
-pub fn Store.new(trial_folder: Path) -> Store { Store { folder: "{trial_folder}/saved" } }
+// A trial's `saved` folder, locked for one worker. It's read and written through the open folder,
+// since its path may come to lead to another trial's.
+pub type Store { path: Path, folder: io.Folder, _lock_file: io.File }
 
-fn Store.file(self) -> Path { "{@folder}/trial.json" }
+fn saved_in(trial_folder: Path) -> Path { "{trial_folder}/saved" }
+
+// Keeps out other workers until the result is dropped.
+pub fn Store.lock(trial_folder: Path) -> Store {
+  path = saved_in(trial_folder)
+  folder = io.Folder.open_or_create(path)
+  lock_file = folder.open_to_write("lock", mode: 0o600, durable: false)
+  lock_file.lock(0s) catch io.Error { reason: :busy, .. } {
+    fail error.other("another worker is running this trial")
+  }
+
+  Store { path, folder, _lock_file: lock_file }
+}
+
+// Fails unless the path still leads to the folder that was locked.
+fn Store.check_in_place(self) {
+  if io.stat(@path) is some(there) and @folder.stat() is some(held) and there.is_same_file(held) {
+    return
+  }
+
+  fail error.other("{@path.display()} has been moved or replaced, so this worker has stopped")
+}
 
 // Returns the saved trial with any new spares, or a new one if none has been saved.
-pub fn Store.load(self, wanted: Plan) -> Trial {
+pub fn Store.load(self, wanted: Plan) -> Trial { load_from(@folder, wanted) }
+
+pub fn Store.save(self, results: Trial) {
+  @check_in_place()
+  @folder.save(file_name, json.encode(results))
+}
+
+// Loads the trial for a report, which needs no lock.
+pub fn peek(trial_folder: Path, wanted: Plan) -> Trial {
+  folder = io.Folder.open_to_read(saved_in(trial_folder)) catch io.Error { reason: :missing, .. } {
+    return wanted.new_trial()
+  }
+
+  load_from(folder, wanted)
+}
+
+fn load_from(folder: io.Folder, wanted: Plan) -> Trial {
   claim if succeeds {
     wanted.describes(result) and wanted.has_no_new_spares(result)
   }
 
-  contents = io.read(@file()) catch io.Error { reason: :missing, .. } { return wanted.new_trial() }
+  contents = folder.read(file_name) catch io.Error { reason: :missing, .. } {
+    return wanted.new_trial()
+  }
+
   var saved = json.decode_saved<Trial>(contents) catch e {
-    fail error.other("{@file().display()} is damaged: {e}")
+    fail error.other("{folder.name_of(file_name)} is damaged: {e}")
   }
 
   wanted.check_against(saved)
   wanted.add_new_spares(edit saved)
   saved
-}
-
-pub fn Store.save(self, results: Trial) { io.save(@file(), json.encode(results)) }
-
-// Keeps out other workers until the result is dropped. A report needs no lock.
-pub fn Store.lock(self) -> io.Lock {
-  io.make_folders(@folder)
-  io.lock("{@folder}/lock", 0s) catch io.Error { reason: :busy, .. } {
-    fail error.other("another worker is running this trial")
-  }
 }

@@ -32,22 +32,20 @@ const changed = tasks.Notify.new()
 // A save is a wait, so the tasks take turns to change the trial.
 shared port Turns = semaphore.Semaphore
 
+// There's no `Store` without the trial's lock, so a run that's refused it has no worker.
 pub data Worker { wanted: Plan, rigs: List<Rig>, disk: Store }
 
 // Runs the trial until every design has its verdict, the deadline comes or the task is canceled,
 // and returns it. However it ends, the rigs are told to stop.
 pub fn Worker.run(self) -> Trial {
-  // No rig is driven until this worker has the lock, and has saved the trial that it starts from.
-  claim before Store.load(_, _) { Store.lock returned _ }
+  // No rig is driven until this worker has saved the trial that it starts from.
   claim before Worker.drive_until_deadline(_) { Worker.resume returned _ }
 
-  // The worker that has the lock always stops the rigs, and one that was refused leaves them alone.
-  claim after Store.lock(_) returned _ { Worker.stop_rigs called }
+  // It always stops the rigs.
+  claim Worker.stop_rigs called
   claim after Worker.drive_until_deadline(_) returned _ { Worker.stop_rigs called }
   claim after Worker.drive_until_deadline(_) failed _ { Worker.stop_rigs called }
-  claim before Worker.stop_rigs(_) { Store.lock returned _ }
 
-  _lock = @disk.lock()
   results = @resume_and_drive() catch e {
     @stop_rigs()
     fail e
