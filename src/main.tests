@@ -1518,3 +1518,51 @@ test "wherever in a run its path comes to lead to another trial, that trial is l
     expect since.outgoing_calls("POST /fit").all(call => call.peer == "north")
   })
 }
+
+fn delete_lock() {
+  main_host().run_function(() => io.remove("trial/saved/lock"))
+}
+
+// Moves `saved` to old, and puts a copy in its place, as a restore would.
+fn replace_saved_with_copy() {
+  rename("trial/saved", "old")
+  for name in ["trial.json", "lock"] {
+    if read_file("old/{name}") is some(contents) { write_file("trial/saved/{name}", contents) }
+  }
+}
+
+fn start_to_3000() -> scenarios.HostProcess {
+  write_file("trial/plan.json", plan_to_3000("north"))
+  Peers.set_life("L1", 9999)
+  worker = start_command("run trial")
+  wait(25s)
+  worker
+}
+
+test "a second worker is refused even if the lock has been deleted" {
+  with_plan(() => {
+    first = start_to_3000()
+    delete_lock()
+    second = run_command("run trial")
+    expect second.exit_code == 1
+      and second.stdout == ""
+      and second.stderr.contains("another worker")
+    expect first.wait_for_exit(1h) == 0 and first.stdout().contains("survived 3,000 strokes")
+  })
+}
+
+test "a worker whose `saved` is replaced by a copy leaves the trial to the next, even with nothing to save" {
+  is_rig_silent = each(false, true)
+  with_plan(() => {
+    first = start_to_3000()
+    if is_rig_silent { set_peer("north", :down) }
+    replace_saved_with_copy()
+    main_host().run_function(() => io.remove_tree("old"))
+    second = start_command("run trial")
+    expect first.wait_for_exit(20s) == 1 and first.stdout() == ""
+    expect first.stderr().contains("has been moved or replaced")
+
+    set_peer("north", :ok)
+    expect second.wait_for_exit(1h) == 0 and second.stdout().contains("survived 3,000 strokes")
+  })
+}
