@@ -1479,10 +1479,10 @@ fn plan_to_100(rig: Str) -> Text {
 const most_file_operations = 150
 
 // Runs the command, and calls `meddle` just before its nth file operation, if it has that many.
-fn run_and_meddle(command: Str, nth: Int, meddle: concurrent fn()) -> CommandResult {
+fn run_and_meddle<T>(command: Str, nth: Int, meddle: concurrent fn() -> T) -> (CommandResult, T?) {
   (ended, meddled) = sim.pause_at_file_operation(nth, 1m, () => run_command(command), _ => meddle())
   if nth == most_file_operations { expect meddled is none }  // So no operation is left out.
-  ended
+  (ended, meddled)
 }
 
 type Move = repoint_link | swap_folders | swap_saved
@@ -1564,5 +1564,44 @@ test "a worker whose `saved` is replaced by a copy leaves the trial to the next,
 
     set_peer("north", :ok)
     expect second.wait_for_exit(1h) == 0 and second.stdout().contains("survived 3,000 strokes")
+  })
+}
+
+type LostLock = deleted | copied
+
+test "wherever in a run its lock is lost, just one of two workers goes on, to the true result" {
+  set_time_limit(120s)
+  lost = each(LostLock.all)
+  nth = each(1..=most_file_operations)
+  with_plan(() => {
+    write_file("trial/plan.json", plan_to_100("north"))
+    (first, meddled) = run_and_meddle("run trial", nth, () => {
+      is_begun = read_file("trial/saved/trial.json") is not none
+      is_finished = is_begun and saved_trial().undecided_count() == 0
+      match lost {
+        :deleted => delete_lock()
+        :copied => if main_host().edit_disk(disk => disk.is_folder("trial/saved")) {
+          replace_saved_with_copy()
+        }
+      }
+
+      (start_command("run trial"), is_finished)
+    })
+
+    (second, was_finished) = meddled else return
+    exit_code = second.wait_for_exit(1h) else panic("the second worker never ended")
+    both = [first, CommandResult { exit_code, stdout: second.stdout(), stderr: second.stderr() }]
+    went_on = both.count(each => each.exit_code == 0)
+    expect went_on == 1 or (went_on == 2 and was_finished)
+
+    final_report = run_command("report trial").stdout
+    expect final_report.contains("L1  north  survived 100 strokes")
+    for ended in both {
+      if ended.exit_code == 0 {
+        expect ended.stdout == final_report
+      } else {
+        expect ended.exit_code == 1 and ended.stdout == "" and ended.stderr.contains("worker")
+      }
+    }
   })
 }
