@@ -20,7 +20,7 @@
 14. A design that has passed or been dropped stays so, whatever is added to `spares` or `spoiled`.
 15. Rounding changes no verdict, and nothing that's saved.
 16. Without `--round`, the report is exact. So are `run`'s report and its log.
-17. A worker never changes another trial's results.
+17. A worker never changes another trial's results, and two workers never both go on with one trial.
 
 ## Other rules
 - Each rig has a small controller that speaks HTTP, as RIGS.md describes.
@@ -54,7 +54,7 @@
 - `report --round N` rounds the start of a failure's range down and its end up. Every other count on a seal's line goes to the nearest multiple of N, apart from a survivor's, and a half goes up.
 - `--round` is refused if it's given twice.
 - Wording goes by the exact counts. So a rounded line may say "sound at 0", or show a count at or past the target for a seal that hasn't reached it.
-- If the trial can't be loaded or saved, the worker stops the rigs and exits. Only one worker can run a trial at a time, and one that's refused leaves the rigs alone.
-- A worker saves only in the `saved` folder that it began in. If its path no longer leads there, it stops the rigs and exits with 1.
+- If the trial can't be loaded or saved, the worker stops the rigs and exits. A second worker is refused, even if `saved/lock` has been deleted, and leaves the rigs alone.
+- A worker saves only in the `saved` folder that it began in. If its path no longer leads there, even because the folder was only renamed, it stops the rigs at its next poll, and exits with 1 and no report. That stop may pause a second worker's rig until its own next poll.
 - `run` exits with 1 if its plan changes between being read and the lock being taken, since it may have been another trial's.
 - `saved` may be a link, but `trial.json` and `lock` may not.

@@ -1526,6 +1526,7 @@ fn delete_lock() {
 // Moves `saved` to old, and puts a copy in its place, as a restore would.
 fn replace_saved_with_copy() {
   rename("trial/saved", "old")
+  main_host().run_function(() => io.make_folders("trial/saved"))
   for name in ["trial.json", "lock"] {
     if read_file("old/{name}") is some(contents) { write_file("trial/saved/{name}", contents) }
   }

@@ -9,24 +9,29 @@ const file_name = "trial.json"
 
 // A trial's `saved` folder, locked for one worker. It's read and written through the open folder,
 // since its path may come to lead to another trial's.
-pub type Store { path: Path, folder: io.Folder, _lock_file: io.File }
+pub type Store { path: Path, folder: io.Folder, _folder_lock: io.Lock, _lock_file: io.File }
 
 fn saved_in(trial_folder: Path) -> Path { "{trial_folder}/saved" }
 
-// Keeps out other workers until the result is dropped.
+// Keeps out other workers until the result is dropped. The folder is locked, since the lock file
+// may be deleted. So is that file, since on a network disk a folder's lock may not reach another
+// machine.
 pub fn Store.lock(trial_folder: Path) -> Store {
   path = saved_in(trial_folder)
   folder = io.Folder.open_or_create(path)
-  lock_file = folder.open_to_write("lock", mode: 0o600, durable: false)
-  lock_file.lock(0s) catch io.Error { reason: :busy, .. } {
+  {
+    folder_lock = folder.lock(0s)
+    lock_file = folder.open_to_write("lock", mode: 0o600, durable: false)
+    lock_file.lock(0s)
+    Store { path, folder, _folder_lock: folder_lock, _lock_file: lock_file }
+  } catch io.Error { reason: :busy, .. } {
     fail error.other("another worker is running this trial")
   }
-
-  Store { path, folder, _lock_file: lock_file }
 }
 
-// Fails unless the path still leads to the folder that was locked.
-fn Store.check_in_place(self) {
+// Fails unless the path still leads to the folder that was locked. If it leads to a copy, another
+// worker may have taken the trial over there.
+pub fn Store.check_in_place(self) {
   if io.stat(@path) is some(there) and @folder.stat() is some(held) and there.is_same_file(held) {
     return
   }

@@ -59,6 +59,7 @@ fn Worker.resume_and_drive(self) -> Trial {
   results = @resume()
   with Saved = Latest { results }, Turns = semaphore.Semaphore.new(1) {
     @drive_until_deadline()
+    @disk.check_in_place()  // Otherwise these may no longer be the trial's results.
     Saved.get()
   }
 }
@@ -115,6 +116,7 @@ fn Worker.drive(self, driven: Rig) {
   while not tasks.is_canceled() {
     undecided = Saved.undecided_count()
     if undecided == 0 { return }
+    @disk.check_in_place()  // A silent rig leads to no save and no order.
 
     trouble = @poll(driven, edit last_order)
     if trouble != last_trouble and not tasks.is_canceled() {
@@ -152,6 +154,8 @@ fn Worker.poll(self, driven: Rig, edit last_order: Order?) -> Text? {
     return none
   }
 
+  // A copy that took the folder's place during the save wouldn't allow for this order.
+  @disk.check_in_place()
   if order is :fit(label) and last_order != order { log("{label}: fit it in rig {driven.name}") }
   last_order = order
 
