@@ -1606,3 +1606,29 @@ test "wherever in a run its lock is lost, just one of two workers goes on, to th
     }
   })
 }
+
+// Leather has passed, and `saved` is a link to the drive usb. Returns the report.
+fn pass_on_a_drive() -> Text {
+  write_file("trial/plan.json", plan_to_100("north"))
+  finished = run_command("run trial")
+  main_host().run_function(() => io.make_folders("usb"))
+  rename("trial/saved", "usb/saved")
+  link("../usb/saved", "trial/saved")
+  expect run_command("report trial") == CommandResult { stdout: finished.stdout }
+  finished.stdout
+}
+
+fn expect_no_results(ended: CommandResult, message: Str) {
+  expect ended.exit_code == 1 and ended.stdout == "" and ended.stderr.contains(message)
+}
+
+test "a trial whose results are on a drive that's away isn't reported as never started" {
+  command = each("report trial", "run trial")
+  with_plan(() => {
+    _ = pass_on_a_drive()
+    rename("usb", "away")
+    expect_no_results(run_command(command), "trial/saved")
+    move_clock(2h)
+    expect_no_results(run_command(command), "trial/saved")
+  })
+}
