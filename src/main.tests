@@ -1419,6 +1419,8 @@ test "the help mentions --round" {
 
 fn rename(from: Path, to: Path) { main_host().run_function(() => io.rename(from, to)) }
 
+fn make_folder(path: Path) { main_host().run_function(() => io.make_folders(path)) }
+
 // Does what `ln -sfn` does.
 fn link(target: Path, at: Path) {
   main_host().run_function(() => {
@@ -1526,7 +1528,7 @@ fn delete_lock() {
 // Moves `saved` to old, and puts a copy in its place, as a restore would.
 fn replace_saved_with_copy() {
   rename("trial/saved", "old")
-  main_host().run_function(() => io.make_folders("trial/saved"))
+  make_folder("trial/saved")
   for name in ["trial.json", "lock"] {
     if read_file("old/{name}") is some(contents) { write_file("trial/saved/{name}", contents) }
   }
@@ -1611,7 +1613,7 @@ test "wherever in a run its lock is lost, just one of two workers goes on, to th
 fn pass_on_a_drive() -> Text {
   write_file("trial/plan.json", plan_to_100("north"))
   finished = run_command("run trial")
-  main_host().run_function(() => io.make_folders("usb"))
+  make_folder("usb")
   rename("trial/saved", "usb/saved")
   link("../usb/saved", "trial/saved")
   expect run_command("report trial") == CommandResult { stdout: finished.stdout }
@@ -1630,5 +1632,74 @@ test "a trial whose results are on a drive that's away isn't reported as never s
     expect_no_results(run_command(command), "trial/saved")
     move_clock(2h)
     expect_no_results(run_command(command), "trial/saved")
+  })
+}
+
+// What's at `saved`, and whether that shows that the trial hasn't begun.
+table NoResults       | is_not_begun: Bool {
+  nothing             | true
+  empty_folder        | true
+  only_a_lock         | true
+  link_to_empty       | true
+  link_to_nothing     | false
+  link_to_lost_link   | false
+  link_to_itself      | false
+  link_through_a_file | false
+  plain_file          | false
+  forbidden_folder    | false
+  file_is_lost_link   | false
+  file_is_a_folder    | false
+  file_is_empty       | false
+}
+
+fn NoResults.bring_about(self) {
+  make_folder("drive")
+  match self {
+    :nothing => {}
+    :empty_folder => make_folder("trial/saved")
+    :only_a_lock => write_file("trial/saved/lock", "")
+    :link_to_empty => link("../drive", "trial/saved")
+    :link_to_nothing => link("../drive/saved", "trial/saved")
+    :link_to_lost_link => {
+      link("../away", "drive/saved")
+      link("../drive/saved", "trial/saved")
+    }
+    :link_to_itself => link("saved", "trial/saved")
+    :link_through_a_file => link("plan.json/saved", "trial/saved")
+    :plain_file => write_file("trial/saved", "")
+    :forbidden_folder => {
+      make_folder("trial/saved")
+      main_host().edit_disk(disk => disk.denied = ["trial/saved"])
+    }
+    :file_is_lost_link => {
+      make_folder("trial/saved")
+      link("gone.json", "trial/saved/trial.json")
+    }
+    :file_is_a_folder => make_folder("trial/saved/trial.json")
+    :file_is_empty => write_file("trial/saved/trial.json", "")
+  }
+}
+
+test "a trial is taken as not begun only if it can be seen that nothing is saved" {
+  state = each(NoResults.all)
+  command = each("report trial", "run trial")
+  with_plan(() => {
+    write_file("trial/plan.json", plan_to_100("north").replace("2027-", "2020-"))
+    state.bring_about()
+    ended = run_command(command)
+    if state.is_not_begun {
+      expect ended.stdout.contains("L1  -  not started by the deadline")
+    } else {
+      expect_no_results(ended, "trial/saved")
+    }
+  })
+}
+
+test "wherever in a report its drive goes away, it gives the true results or none" {
+  nth = each(1..=most_file_operations)
+  with_plan(() => {
+    true_report = pass_on_a_drive()
+    (ended, _) = run_and_meddle("report trial", nth, () => rename("usb", "away"))
+    if ended != CommandResult { stdout: true_report } { expect_no_results(ended, "trial/saved") }
   })
 }
