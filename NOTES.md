@@ -21,6 +21,7 @@
 15. Rounding changes no verdict, and nothing that's saved.
 16. Without `--round`, the report is exact. So are `run`'s report and its log.
 17. A worker never changes another trial's results, and two workers never both go on with one trial.
+18. No verdict is given from results that can't be read.
 
 ## Other rules
 - Each rig has a small controller that speaks HTTP, as RIGS.md describes.
@@ -58,3 +59,4 @@
 - A worker saves only in the `saved` folder that it began in. If its path no longer leads there, even because the folder was only renamed, it stops the rigs at its next poll, and exits with 1 and no report. That stop may pause a second worker's rig until its own next poll.
 - `run` exits with 1 if its plan changes between being read and the lock being taken, since it may have been another trial's.
 - `saved` may be a link, but `trial.json` and `lock` may not.
+- A trial hasn't begun if it has no `saved`, or that folder has no `trial.json`. If `saved` is there but can't be read, as when it's a link that leads nowhere, both commands exit with 1 and no report.

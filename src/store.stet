@@ -49,11 +49,9 @@ pub fn Store.save(self, results: Trial) {
 
 // Loads the trial for a report, which needs no lock.
 pub fn peek(trial_folder: Path, wanted: Plan) -> Trial {
-  folder = io.Folder.open_to_read(saved_in(trial_folder)) catch io.Error { reason: :missing, .. } {
-    return wanted.new_trial()
-  }
-
-  load_from(folder, wanted)
+  // A link exists even if it leads nowhere, as when its drive is away, and then it can't be opened.
+  path = saved_in(trial_folder)
+  if io.exists(path) { load_from(io.Folder.open_to_read(path), wanted) } else { wanted.new_trial() }
 }
 
 fn load_from(folder: io.Folder, wanted: Plan) -> Trial {
