@@ -1703,3 +1703,108 @@ test "wherever in a report its drive goes away, it gives the true results or non
     if ended != CommandResult { stdout: true_report } { expect_no_results(ended, "trial/saved") }
   })
 }
+
+// A seal as it's saved. Its counts can be anything.
+data SavedSeal is json.Json {
+  label: Text = "L1",
+  state: Text = "on_rig",
+  rig: Text = "north",
+  wear: SavedWear,
+  sound_at: Int = 100,
+  sound_at_most: Int = 100,
+  fault_count: Int = 0,
+}
+
+data SavedWear is json.Json {
+  confirmed: Int,
+  unconfirmed: Int = 0,
+  session: Text = "a",
+  seen: Int,
+  ordered: Int,
+}
+
+fn wear_of(confirmed: Int, unconfirmed: Int, seen: Int, ordered: Int) -> SavedWear {
+  SavedWear { confirmed, unconfirmed, seen, ordered }
+}
+
+// Gives the trial Leather alone, with checks every 100 strokes. Returns what's saved.
+fn write_leather(target: Int, year: Int, needed: Int, seals: List<SavedSeal>) -> Text {
+  terms = "\"name\": \"Leather\", \"survivors_needed\": {needed}"
+  saved = """
+    \{
+      "rules": \{"target_strokes": {target}, "check_every_strokes": 100, "max_leak_ml_per_minute": 5},
+      "designs": [\{{terms}, "specimens": {json.encode(seals)}}],
+      "miscounted": \{}
+    }
+    """
+  planned = "\{{terms}, \"specimens\": {json.encode(seals.map(each => each.label))}}"
+  write_trial(
+    target,
+    100,
+    year,
+    Set.of(seals.map(each => each.rig)).keys().map(name => name[..]),
+    [planned],
+    saved,
+  )
+  saved
+}
+
+test "a saved seal with impossible counts is refused, and nothing is overwritten" {
+  (target, seal) = each(
+    (300, SavedSeal { wear: wear_of(920, 0, 120, 140) }),
+    (300, SavedSeal { wear: wear_of(201, 0, 201, 201) }),
+    (
+      250,
+      SavedSeal {
+        state: "survived",
+        wear: wear_of(251, 0, 251, 251),
+        sound_at: 251,
+        sound_at_most: 251,
+      },
+    ),
+    (300, SavedSeal { wear: wear_of(120, 30, 20, 100), sound_at_most: 151 }),
+    (300, SavedSeal { state: "leaked", wear: wear_of(200, Int.max_value(), 200, 200) }),
+  )
+  command = each("run trial", "report trial")
+  year = each(2020, 2099)
+  with_plan(() => {
+    saved = write_leather(target, year, 1, [seal])
+    expect_no_results(run_command(command), "damaged")
+    expect read_file("trial/saved/trial.json") == saved
+  })
+}
+
+test "saved counts that are only just possible are accepted" {
+  seals: List<SavedSeal> = [
+    SavedSeal {
+      state: "survived",
+      wear: wear_of(250, 100, 150, 150),
+      sound_at: 250,
+      sound_at_most: 350,
+    },
+    SavedSeal {
+      label: "L2",
+      state: "leaked",
+      rig: "south",
+      wear: wear_of(250, 30, 130, 130),
+      sound_at: 220,
+      sound_at_most: 250,
+    },
+    SavedSeal { label: "L3", rig: "south", wear: wear_of(200, 0, 200, 200) },
+    SavedSeal { label: "L4", wear: wear_of(100, 30, 60, 160), sound_at_most: 130 },
+  ]
+  with_plan(() => {
+    _ = write_leather(250, 2099, 2, seals)
+    printed = run_command("report trial")
+    expect printed.exit_code == 0 and printed.stdout == """
+      Target: 250 strokes
+
+      Leather: undecided (1 of 4 survived, 2 needed)
+        L1  north  survived 250 strokes
+        L2  south  failed between 220 and 280 strokes, perhaps past the target
+        L3  south  running: 200 confirmed strokes, sound at 100
+        L4  north  running: 100 confirmed strokes, sound at 100
+
+      """
+  })
+}
