@@ -1808,3 +1808,99 @@ test "saved counts that are only just possible are accepted" {
       """
   })
 }
+
+// L1's saved counts when it's stopped at 120 strokes.
+table SavedCount | real: Int {
+  confirmed      | 120
+  unconfirmed    | 0
+  seen           | 120
+  ordered        | 140
+  sound_at       | 100
+  sound_at_most  | 100
+}
+
+// Whether L1's counts fit together, with a target of 300 and checks every 100, once one is changed.
+fn SavedCount.can_be(self, value: Int) -> Bool {
+  match self {
+    :confirmed => 100 <= value <= 200
+    :unconfirmed => 0 <= value <= 1_000_000_000_000_000_000
+    :seen => 0 <= value <= 140
+    :ordered => 120 <= value <= 1_000_000_000_000_000_000
+    :sound_at => 20 <= value <= 120
+    :sound_at_most => 0 <= value <= 120
+  }
+}
+
+const odd_counts: [Int] = [
+  Int.min_value(),
+  -1,
+  0,
+  19,
+  20,
+  99,
+  100,
+  120,
+  121,
+  140,
+  141,
+  200,
+  201,
+  300,
+  301,
+  920,
+  1 << 32,
+  1_000_000_000_000_000_000,
+  1_000_000_000_000_000_001,
+  Int.max_value() - 120,
+  Int.max_value(),
+]
+
+test "whichever count is damaged, a trial is refused unless it fits, and what's then saved opens" {
+  set_time_limit(120s)
+  count = each(SavedCount.all)
+  value = each(odd_counts)
+  is_reset = each(false, true)
+  with_plan(() => {
+    Peers.set_life("L1", 250)
+    write_file(
+      "trial/plan.json",
+      one_seal_plan(["north"]).replace(`"rigs"`, `"strokes_ahead": 20, "rigs"`),
+    )
+    worker = start_command("run trial")
+    wait(5s)
+    wait_until_read("L1", 120)
+    worker.signal(:int)
+    expect worker.wait_for_exit(1s) == 130
+    if is_reset { Peers.lose_power(checkpoint().at) }
+
+    real = json.encode(saved_trial())
+    field = "\"{count.name}\":"
+    expect real.contains("{field}{count.real}")
+    damaged = real.replace("{field}{count.real}", "{field}{value}")
+    write_file("trial/saved/trial.json", damaged)
+
+    if not count.can_be(value) {
+      for command in ["report trial", "run trial"] {
+        expect_no_results(run_command(command), "damaged")
+      }
+
+      expect read_file("trial/saved/trial.json") == damaged
+      return
+    }
+
+    // The damage may show once more strokes are counted. The run then stops short of a verdict.
+    expect run_command("report trial").exit_code == 0
+    ended = run_command("run trial")
+    printed = run_command("report trial")
+    expect printed.exit_code == 0
+    if ended.exit_code == 0 {
+      expect ended.stdout == printed.stdout
+    } else {
+      expect_no_results(ended, "damaged")
+      expect printed.stdout.contains("undecided") and value != count.real
+    }
+
+    seal = saved_trial().designs[0].specimens[0]
+    expect seal.wear.confirmed <= min(300, seal.sound_at + 100)
+  })
+}
