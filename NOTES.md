@@ -21,7 +21,8 @@
 15. Rounding changes no verdict, and nothing that's saved.
 16. Without `--round`, the report is exact. So are `run`'s report and its log.
 17. A worker never changes another trial's results, and two workers never both go on with one trial.
-18. No verdict is given from results that can't be read.
+18. No verdict is given from results that can't be read, or whose counts are impossible.
+19. Every trial that the program really saved still opens.
 
 ## Other rules
 - Each rig has a small controller that speaks HTTP, as RIGS.md describes.
@@ -60,3 +61,5 @@
 - `run` exits with 1 if its plan changes between being read and the lock being taken, since it may have been another trial's.
 - `saved` may be a link, but `trial.json` and `lock` may not.
 - A trial hasn't begun if it has no `saved`, or that folder has no `trial.json`. If `saved` is there but can't be read, as when it's a link that leads nowhere, both commands exit with 1 and no report.
+- A saved count is too large to work with if it's above 10^18. A negative `sound_at_most` is damage too.
+- If a damaged count fits when it's loaded, but makes a later reading's counts impossible, that reading isn't saved. The worker stops the rigs and exits with 1, calling the trial damaged.

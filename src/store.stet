@@ -2,6 +2,7 @@
 import error
 import io
 import json
+import ./damage
 import ./plan { Plan }
 import ./trial { Trial }
 
@@ -43,6 +44,10 @@ pub fn Store.check_in_place(self) {
 pub fn Store.load(self, wanted: Plan) -> Trial { load_from(@folder, wanted) }
 
 pub fn Store.save(self, results: Trial) {
+  // A damaged count that fitted the others when it was loaded may not once more strokes are added.
+  claim before io.Folder.save(_, _, _, _, _) { damage.is_absent_from(results) }
+
+  check_counts(results, @folder)
   @check_in_place()
   @folder.save(file_name, json.encode(results))
 }
@@ -56,7 +61,7 @@ pub fn peek(trial_folder: Path, wanted: Plan) -> Trial {
 
 fn load_from(folder: io.Folder, wanted: Plan) -> Trial {
   claim if succeeds {
-    wanted.describes(result) and wanted.has_no_new_spares(result)
+    wanted.describes(result) and wanted.has_no_new_spares(result) and damage.is_absent_from(result)
   }
 
   contents = folder.read(file_name) catch io.Error { reason: :missing, .. } {
@@ -67,7 +72,14 @@ fn load_from(folder: io.Folder, wanted: Plan) -> Trial {
     fail error.other("{folder.name_of(file_name)} is damaged: {e}")
   }
 
+  check_counts(saved, folder)
   wanted.check_against(saved)
   wanted.add_new_spares(edit saved)
   saved
+}
+
+fn check_counts(results: Trial, folder: io.Folder) {
+  if damage.find(results) is some((label, found)) {
+    fail error.other("{folder.name_of(file_name)} is damaged: it gives {label} {found.message}")
+  }
 }

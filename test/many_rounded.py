@@ -9,7 +9,7 @@ from pathlib import Path
 
 PROGRAM, PORT = os.environ["PROGRAM"], os.environ["PORT"]
 LARGEST = 4_294_967_295
-RULES = {"target_strokes": LARGEST, "check_every_strokes": 1000, "max_leak_ml_per_minute": 5}
+RULES = {"target_strokes": LARGEST, "check_every_strokes": LARGEST, "max_leak_ml_per_minute": 5}
 rng = random.Random(1)
 
 
