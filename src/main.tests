@@ -928,7 +928,7 @@ test "spares can be added at the end, and a report shows them without saving the
         L1  -  waiting for a rig
         L2  -  waiting for a rig
         S1  -  unused spare
-        S2  -  unused spare
+        S2  -  new spare, not ready until the next run
 
       """
     expect saved_trial() == before
@@ -1049,7 +1049,8 @@ test "an empty place is filled by the first run that has a spare for it" {
     power_loss()
 
     write_file("trial/plan.json", one_needed.replace(`"spares": []`, `"spares": ["S1"]`))
-    expect run_command("report trial").stdout.contains("S1  -      unused spare")
+    expect run_command("report trial").stdout
+      .contains("S1  -      new spare, not ready until the next run")
     finished = run_command("run trial")
     expect finished.stderr.contains("S1 replaces L1")
     expect finished.stdout.contains("S1  north  survived 300 strokes (replaces L1)")
@@ -1902,5 +1903,84 @@ test "whichever count is damaged, a trial is refused unless it fits, and what's 
 
     seal = saved_trial().designs[0].specimens[0]
     expect seal.wear.confirmed <= min(300, seal.sound_at + 100)
+  })
+}
+
+test "a spare that's added during a run is reported as not ready, before and after a rig fault" {
+  with_plan(() => {
+    worker = start_with(one_seal_plan(["north"]))
+    wait_until_read("L1", 50)
+    write_file(
+      "trial/plan.json",
+      one_seal_plan(["north"]).replace(`"L1"]`, `"L1"], "spares": ["S1"]`),
+    )
+    expect run_command("report trial").stdout
+      .ends_with("S1  -      new spare, not ready until the next run\n")
+
+    Peers.break_down("north")
+    expect worker.wait_for_exit(1m) == 0
+    expect run_command("report trial").stdout == """
+      Target: 300 strokes
+
+      Leather: inconclusive (0 of 1 survived, 1 needed)
+        L1  north  stopped by a rig fault: 50 confirmed strokes, not checked
+        S1  -      new spare, not ready until the next run
+
+      """
+  })
+}
+
+// L1 and N2 are running, and N1 and R1 were stopped by rig faults. The only spare is S1.
+const one_spare: [u8] = embed "one_spare.json"
+
+test "new spares are marked in every design, until a run has saved them" {
+  designs: [Str] = [
+    `{"name": "Leather", "survivors_needed": 1, "specimens": ["L1"], "spares": ["S1", "S2"]}`,
+    `{"name": "Nitrile", "survivors_needed": 1, "specimens": ["N1", "N2"], "spares": ["T1"]}`,
+    `{"name": "Rubber", "survivors_needed": 1, "specimens": ["R1"], "spares": ["U1"]}`,
+  ]
+  with_plan(() => {
+    write_trial(300, 100, 2099, ["north", "south"], designs, one_spare)
+    printed = run_command("report trial")
+    expect printed.exit_code == 0 and printed.stdout == """
+      Target: 300 strokes
+
+      Leather: undecided (0 of 1 survived, 1 needed)
+        L1  north  running: 150 confirmed strokes, sound at 100
+        S1  -      unused spare
+        S2  -      new spare, not ready until the next run
+
+      Nitrile: undecided (0 of 2 survived, 1 needed)
+        N1  south  stopped by a rig fault: 50 confirmed strokes, not checked
+        N2  south  running: 20 confirmed strokes, not checked
+        T1  -      new spare, not ready until the next run
+
+      Rubber: inconclusive (0 of 1 survived, 1 needed)
+        R1  north  stopped by a rig fault: 150 confirmed strokes, sound at 100
+        U1  -      new spare, not ready until the next run
+
+      """
+
+    write_file("trial/plan.json", late_plan_of(designs))
+    stopped = run_command("run trial")
+    expect stopped.exit_code == 3 and stopped.stdout == """
+      Target: 300 strokes
+
+      Leather: inconclusive (0 of 1 survived, 1 needed)
+        L1  north  stopped by the deadline: 150 confirmed strokes, sound at 100
+        S1  -      unused spare
+        S2  -      unused spare
+
+      Nitrile: inconclusive (0 of 2 survived, 1 needed)
+        N1  south  stopped by a rig fault: 50 confirmed strokes, not checked
+        N2  south  stopped by the deadline: 20 confirmed strokes, not checked
+        T1  -      not started by the deadline (replaces N1)
+
+      Rubber: inconclusive (0 of 1 survived, 1 needed)
+        R1  north  stopped by a rig fault: 150 confirmed strokes, sound at 100
+        U1  -      unused spare
+
+      """
+    expect run_command("report trial").stdout == stopped.stdout
   })
 }
