@@ -1984,3 +1984,38 @@ test "new spares are marked in every design, until a run has saved them" {
     expect run_command("report trial").stdout == stopped.stdout
   })
 }
+
+type Stage = never_run | waiting | passed | failed | all_spoiled
+
+test "a new spare adds one line, which says that it isn't ready, to the report of any saved trial" {
+  stage = each(Stage.all)
+  (known, added) = (each(0..=2), each(1..=2))
+  spares: List<Text> = List.filled_by(known + added, at => "S{at + 1}")
+  year = each(2020, 2127)
+  command = each("report trial", "report trial --round 7")
+  with_plan(() => {
+    for label in ["L1", "L2"] {
+      Peers.set_life(label, if stage is :failed { 0 } else { 999 })
+    }
+
+    spoiled: List<Text> = if stage is :all_spoiled { ["L1", "L2"] } else { [] }
+    first_year = if stage is :waiting { 2020 } else { 2127 }
+    write_file("trial/plan.json", plan_with(spares[..known], spoiled, first_year))
+    if stage is not :never_run { _ = run_command("run trial") }
+
+    write_file("trial/plan.json", plan_with(spares[..known], spoiled, year))
+    before = run_command(command).stdout
+
+    // Naming it as spoiled waits for the next run too.
+    write_file("trial/plan.json", plan_with(spares, spoiled + [spares[known]], year))
+    wording = if stage is :never_run {
+      "unused spare"
+    } else {
+      "new spare, not ready until the next run"
+    }
+
+    no_rig = if before.contains("north") { "-    " } else { "-" }
+    lines = spares[known..].map(label => "  {label}  {no_rig}  {wording}\n")
+    expect run_command(command) == CommandResult { stdout: before + lines.join("") }
+  })
+}
