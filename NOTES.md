@@ -51,7 +51,7 @@
 - When `run` starts, each undecided design has its unfinished seals in `spoiled` spoiled for good, and then its empty places filled in the report's order. Retired rigs then give up their specimens, one at a time in the plan's order of rigs.
 - Nothing more is read of a spoiled seal, so a leak that its rig had measured but the worker hadn't saved doesn't count.
 - A label may be in `spoiled` twice. The log has a line for each seal when it's spoiled, and none for an entry that changes nothing.
-- A new spare is fixed once `run` has saved it, even in a design that has its verdict. Until then it can be removed, renamed or reordered.
+- A new spare is fixed once `run` has saved it, even in a design that has its verdict. Until then it can be removed, renamed or reordered, and `report` calls it "new spare, not ready until the next run", even if it's in `spoiled`. A run's own report leaves out a spare that was added after it started.
 - The report shows a design's name, a label and a rig's name alike. Each control character, line separator or direction override becomes one "�", and the invisible marks U+200E, U+200F and U+061C are left out. Names are still accepted, saved and compared as they were written.
 - `report --round N` rounds the start of a failure's range down and its end up. Every other count on a seal's line goes to the nearest multiple of N, apart from a survivor's, and a half goes up.
 - `--round` is refused if it's given twice.

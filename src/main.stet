@@ -64,7 +64,8 @@ fn lock_for(wanted: Plan, folder: Path) -> Store {
 }
 
 fn print_report(results: Trial, wanted: Plan, round_to: rounding.Step?) {
-  io.write_stdout(report.text(results, wanted.is_past_deadline(Clock.now()), round_to))
+  is_past_deadline = wanted.is_past_deadline(Clock.now())
+  io.write_stdout(report.text(results, is_past_deadline, round_to, wanted.new_spares(results)))
 }
 
 fn run_trial(runner: Worker) -> u8 {

@@ -129,6 +129,21 @@ fn DesignPlan.begins_with(self, seals: [Specimen]) -> Bool {
   @labels().first_items(seals.size) == seals.map(each => each.label)
 }
 
+// Returns the spares that the trial lacks, under the name of their design.
+pub fn Plan.new_spares(self, results: Trial) -> Map<Text, List<Text>> {
+  var lacking = Map<Text, List<Text>>()
+  for index, planned in @designs {
+    labels = planned.spares_lacked_by(results.designs[index])
+    if not labels.is_empty() { lacking[planned.name] = labels }
+  }
+
+  lacking
+}
+
+fn DesignPlan.spares_lacked_by(self, tried: Design) -> List<Name> {
+  @spares[tried.specimens.size - @specimens.size..]
+}
+
 // Gives the trial the spares that have been added since it was saved. They stay unused for now.
 pub fn Plan.add_new_spares(self, edit results: Trial) {
   proved require @describes(results)
@@ -141,7 +156,6 @@ pub fn Plan.add_new_spares(self, edit results: Trial) {
         == @designs[done].specimens.size + @designs[done].spares.size
     }
 
-    known = results.designs[index].specimens.size - planned.specimens.size
-    results.add_spares(index, planned.spares[known..])
+    results.add_spares(index, planned.spares_lacked_by(results.designs[index]))
   }
 }

@@ -62,7 +62,17 @@ fn row_of(seal: Specimen, rules: Rules, reason: Reason, step: Step) -> List<Text
   ["  {seal.label}", seal.rig else "-", outcome(seal, rules, reason, step) + origin]
 }
 
-fn section(tried: Design, rules: Rules, is_past_deadline: Bool, step: Step) -> Text {
+fn new_spare_row(label: Str) -> List<Text> {
+  ["  {label}", "-", "new spare, not ready until the next run"]
+}
+
+fn section(
+  tried: Design,
+  new_spares: [Text],
+  rules: Rules,
+  is_past_deadline: Bool,
+  step: Step,
+) -> Text {
   reason: Reason = if not tried.is_undecided() {
     :not_needed
   } else if is_past_deadline {
@@ -71,7 +81,8 @@ fn section(tried: Design, rules: Rules, is_past_deadline: Bool, step: Step) -> T
     :in_progress
   }
 
-  rows = tried.specimens.map(seal => row_of(seal, rules, reason, step))
+  var rows = tried.specimens.map(seal => row_of(seal, rules, reason, step))
+  for label in new_spares { rows.push(new_spare_row(label)) }
   verdict = tried.verdict(rules, is_past_deadline).name
   tally = "{tried.survivors()} of {tried.places()} survived, {tried.survivors_needed} needed"
 
@@ -80,7 +91,13 @@ fn section(tried: Design, rules: Rules, is_past_deadline: Bool, step: Step) -> T
   unicode.format_table([heading], []) + unicode.format_table(rows, [])
 }
 
-pub fn text(results: Trial, is_past_deadline: Bool, round_to: Step? = none) -> Text {
+// `new_spares` has those that are only in the plan so far, under the name of their design.
+pub fn text(
+  results: Trial,
+  is_past_deadline: Bool,
+  round_to: Step? = none,
+  new_spares: Map<Text, List<Text>> = Map(),
+) -> Text {
   note = if round_to is some(step) {
     " (counts rounded to multiples of {step.with_commas()})"
   } else {
@@ -88,8 +105,10 @@ pub fn text(results: Trial, is_past_deadline: Bool, round_to: Step? = none) -> T
   }
 
   var report = "Target: {Int(results.rules.target_strokes).with_commas()} strokes{note}\n"
+  step = round_to else rounding.exact
   for tried in results.designs {
-    report.add("\n{section(tried, results.rules, is_past_deadline, round_to else rounding.exact)}")
+    labels = new_spares.get(tried.name) else []
+    report.add("\n{section(tried, labels, results.rules, is_past_deadline, step)}")
   }
 
   report

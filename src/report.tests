@@ -208,6 +208,16 @@ test "the label that a spare replaces can't add a line, or reach the terminal as
   expect report.chars.all(each => each == '\n' or not each.is_unsafe_to_print())
 }
 
+test "a new spare's label can't add a line, or reach the terminal as a control" (label: Text) {
+  results = Story.new([("L1", 0)], 1).results
+  var new_spares = Map<Text, List<Text>>()
+  new_spares["Leather"] = ["S1\n{label}"]
+
+  report = text(results, false, none, new_spares)
+  expect report.lines().size == 5 and report.contains("  S1�")
+  expect report.chars.all(each => each == '\n' or not each.is_unsafe_to_print())
+}
+
 test "a rounded range still holds the failure, where the nearest multiples wouldn't" {
   var story = Story.new([("L1", 1100)], 1)
   story.play(20)

@@ -41,7 +41,15 @@ pub fn Store.check_in_place(self) {
 }
 
 // Returns the saved trial with any new spares, or a new one if none has been saved.
-pub fn Store.load(self, wanted: Plan) -> Trial { load_from(@folder, wanted) }
+pub fn Store.load(self, wanted: Plan) -> Trial {
+  claim if succeeds {
+    wanted.describes(result) and wanted.has_no_new_spares(result)
+  }
+
+  var results = load_from(@folder, wanted)
+  wanted.add_new_spares(edit results)
+  results
+}
 
 pub fn Store.save(self, results: Trial) {
   // A damaged count that fitted the others when it was loaded may not once more strokes are added.
@@ -52,29 +60,28 @@ pub fn Store.save(self, results: Trial) {
   @folder.save(file_name, json.encode(results))
 }
 
-// Loads the trial for a report, which needs no lock.
+// Returns the trial just as it was saved, or a new one if none has been. It needs no lock.
 pub fn peek(trial_folder: Path, wanted: Plan) -> Trial {
+  claim if succeeds { wanted.describes(result) and damage.is_absent_from(result) }
+
   // A link exists even if it leads nowhere, as when its drive is away, and then it can't be opened.
   path = saved_in(trial_folder)
   if io.exists(path) { load_from(io.Folder.open_to_read(path), wanted) } else { wanted.new_trial() }
 }
 
 fn load_from(folder: io.Folder, wanted: Plan) -> Trial {
-  claim if succeeds {
-    wanted.describes(result) and wanted.has_no_new_spares(result) and damage.is_absent_from(result)
-  }
+  claim if succeeds { wanted.describes(result) and damage.is_absent_from(result) }
 
   contents = folder.read(file_name) catch io.Error { reason: :missing, .. } {
     return wanted.new_trial()
   }
 
-  var saved = json.decode_saved<Trial>(contents) catch e {
+  saved = json.decode_saved<Trial>(contents) catch e {
     fail error.other("{folder.name_of(file_name)} is damaged: {e}")
   }
 
   check_counts(saved, folder)
   wanted.check_against(saved)
-  wanted.add_new_spares(edit saved)
   saved
 }
 
