@@ -1,4 +1,5 @@
 // Finds counts that no real trial can have.
+import ./design { Design }
 import ./specimen { Rules, Specimen }
 import ./trial { Trial }
 
@@ -41,4 +42,25 @@ pub fn find(results: Trial) -> (Text, Damage)? {
   }
 
   none
+}
+
+// The seal's counts would still be possible once its rig had carried out its highest order.
+pub spec fn cannot_arise(seal: Specimen, rules: Rules) -> Bool {
+  furthest = seal.wear.confirmed + seal.wear.ordered - seal.wear.seen
+  furthest <= rules.target_strokes
+    and furthest <= seal.sound_at + rules.check_every_strokes
+    and 0 <= seal.sound_at_most <= seal.wear.confirmed + seal.wear.unconfirmed
+}
+
+pub spec fn cannot_arise_in(designs: [Design], rules: Rules) -> Bool {
+  every tried in designs {
+    every seal in tried.specimens { cannot_arise(seal, rules) }
+  }
+}
+
+// A new trial is such a trial, and each of Trial's methods claims to keep it so. So the program's
+// own counts are never taken for damage, short of `max_count` strokes in doubt.
+pub proof fn real_counts_are_accepted(seal: Specimen, rules: Rules) {
+  require cannot_arise(seal, rules) and seal.wear.unconfirmed <= max_count
+  claim in_seal(seal, rules) is none
 }

@@ -1810,6 +1810,15 @@ test "saved counts that are only just possible are accepted" {
   })
 }
 
+test "a trial still opens with more strokes in doubt than a counter can hold" {
+  with_plan(() => {
+    _ = start_with_l1_fitted()
+    for session in ["b", "c", "d"] { have_read(Status { ..north_at(u32.max_value()), session }) }
+    expect saved_trial().designs[0].specimens[0].wear.unconfirmed > 3 * Int(u32.max_value())
+    expect reported_l1() == "running: 0 confirmed strokes, not checked"
+  })
+}
+
 // L1's saved counts when it's stopped at 120 strokes.
 table SavedCount | real: Int {
   confirmed      | 120

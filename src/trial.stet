@@ -3,6 +3,7 @@ import json { Json }
 import ./allocation {
   has_rig, has_work, have_same_terms, holds, is_assigned, is_free, is_order_for, was_fair_choice,
 }
+import ./damage
 import ./design { Design }
 import ./evidence
 import ./places
@@ -58,6 +59,7 @@ pub fn Trial.new(rules: Rules, take designs: List<Design>) -> Trial {
   }
 
   claim result.rules == rules and result.designs == designs
+  claim damage.cannot_arise_in(result.designs, result.rules)
 
   Trial { rules, designs }
 }
@@ -65,6 +67,7 @@ pub fn Trial.new(rules: Rules, take designs: List<Design>) -> Trial {
 pub fn Trial.add_spares(edit self, index: Size, labels: [Text]) {
   require index < @designs.size
   claim @rules == old @rules and only_changes(index, old @designs, @designs)
+  claim if damage.cannot_arise_in(old @designs, @rules) { damage.cannot_arise_in(@designs, @rules) }
   claim @designs[index].name == (old @designs)[index].name
   claim @designs[index].survivors_needed == (old @designs)[index].survivors_needed
   claim @designs[index].specimens
@@ -82,6 +85,7 @@ pub fn Trial.amend(edit self, index: Size, spoiled: [Text]) {
   require index < @designs.size
   claim @rules == old @rules and have_same_terms(old @designs, @designs)
   claim only_changes(index, old @designs, @designs)
+  claim if damage.cannot_arise_in(old @designs, @rules) { damage.cannot_arise_in(@designs, @rules) }
 
   // Spoiling never erases a leak, and never counts as one.
   claim failures(@designs[index]) == failures((old @designs)[index])
@@ -190,6 +194,7 @@ fn Trial.assign_next(edit self, rig: Str) -> Order {
 // Gives up on a rig that may never answer again, as if it had reported a fault.
 pub fn Trial.retire(edit self, rig: Str) {
   claim @rules == old @rules and have_same_terms(old @designs, @designs)
+  claim if damage.cannot_arise_in(old @designs, @rules) { damage.cannot_arise_in(@designs, @rules) }
   claim every index, was in old @designs { failures(@designs[index]) == failures(was) }
   claim is_free(@designs, rig)
   claim every other: Text {
@@ -233,6 +238,7 @@ pub fn Trial.busy_rigs(self) -> List<Text> {
 // Takes in a rig's status, and returns what the rig should do now.
 pub fn Trial.step(edit self, status: Status, strokes_ahead: Strokes) -> Order {
   claim @rules == old @rules and have_same_terms(old @designs, @designs)
+  claim if damage.cannot_arise_in(old @designs, @rules) { damage.cannot_arise_in(@designs, @rules) }
 
   // The rig's own specimen changes only as its status shows. Any other is left alone, unless it's
   // given to this rig, or a place in that specimen's design is filled.
