@@ -1,7 +1,7 @@
 # Notes
 
 ## Open questions
-- Should `--round` round a failure's range outward? The ticket asks for the nearest multiple of every count, but that can break rule 4. A seal that was sound at 1,600 and leaked by 2,400 would have "failed between 2,000 and 2,000 strokes", though it may have failed at 1,700 or 2,300. Rule 4 is kept, so with `--round 1000` it "failed between 1,000 and 3,000 strokes". An end differs from the ticket's only where its nearest multiple would narrow the range, and none of the ticket's cases has such an end.
+None.
 
 ## Rules that must always hold
 1. A specimen that was stopped by a rig fault or the deadline is never counted as a failed seal.

@@ -86,9 +86,25 @@ When a specimen is spoiled or stopped by a rig fault, the first unused spare tak
       S1  -      waiting for a rig (replaces L1)
       S2  -      unused spare
 
-Edits take effect when `run` starts, even past the deadline. Each undecided design has its seals spoiled and its empty places filled, in the report's order, before its verdict is drawn. Retired rigs then give up their specimens. Until then, `report` shows new spares as unused, and ignores new entries in `spoiled`.
+Edits take effect when `run` starts, even past the deadline. Each undecided design has its seals spoiled and its empty places filled, in the report's order, before its verdict is drawn. Retired rigs then give up their specimens. Until then, `report` ignores new entries in `spoiled`, and shows a spare that the saved trial lacks as "new spare, not ready until the next run". **Such a spare can't save its design,** so restart the worker once you've added one.
 
 With no spare left, a place stays empty until you add one. But a design that has passed or been dropped stays so. If it can't do without a seal, add the spare before or in the same edit as you spoil that seal or retire its rig.
+
+## The saved results
+The worker keeps the trial in `FOLDER/saved`, which may be a link to another disk.
+
+- **Leave the folder in place during a run.** If it's renamed or replaced, or a link on the way to it is repointed, the worker stops the rigs and exits with 1. It saves nothing in the folder that has taken its place. Run the trial again where it now is.
+- A second worker is refused, even if `saved/lock` has been deleted.
+- A trial with no `saved`, or no `trial.json` in it, hasn't begun. If the results can't be read, as when their drive is away, both commands exit with 1 and give no report.
+- So they do if the results are damaged, and they overwrite nothing. That includes a seal with more confirmed strokes than the target, or than its last check plus the interval, a check at more strokes than it can have had, or a count above 10^18.
+
+## Limits
+- A damaged count that fits the others can't be noticed.
+- A lost or restored save makes a worn seal seem fresher, so spoil the unfinished seals that were pumped since. Avoid disks where a power cut can lose the save, such as FAT or exFAT, which memory sticks often use.
+- A plan with every rig retired is refused.
+- Nothing warns of a rig that takes orders but doesn't pump, and a log that nobody reads can hold up the worker.
+- A running worker saves over any `trial.json` that's put in its own folder.
+- On a network disk, deleting `saved/lock` may let in a worker on another machine.
 
 ## What's proved
 **Each reading of a rig.** These hold for `Trial.step`, which takes in a rig's status and chooses its next order, from any state of the trial. The rules are spelled out in [evidence.stet](src/evidence.stet) and [allocation.stet](src/allocation.stet).
@@ -121,18 +137,25 @@ With no spare left, a place stays empty until you add one. But a design that has
 - Rounding a failure's range gives the narrowest range of multiples that covers the exact one. If the seal's record is true, its life ended within that range.
 - `run` never asks for a rounded report, and `report` never saves the trial.
 
+**Damaged counts.** The rules are in [damage.stet](src/damage.stet).
+- No trial is loaded, for a run or a report, or saved, if that file's check finds an impossible count in any seal. The check is made at every load and save. That it finds the right ones is only tested.
+- The check never refuses a trial that this version began and that nothing else has changed, unless a seal has more than 10^18 strokes in doubt. That trials from earlier versions open is only tested.
+
 **The worker.**
 - An order to fit, pump or check is sent only to the rig whose status led to it, and for that session. Each reading is taken in with the plan's `strokes_ahead`.
 - Such an order is sent only once all that the reading changed has been saved. The proof covers saving before sending. That the trial saved and the order sent are the ones that `Trial.step` gave is only tested.
-- A trial that's loaded has the plan's target, check interval, leak limit, designs, specimens and spares. A saved trial is refused as not matching the plan only if one of those differs, or a rig that holds a specimen has left the plan. New spares at the end of a list aren't a difference.
+- A trial that's loaded has the plan's target, check interval, leak limit, designs and specimens, and one that's loaded for a run has all its spares. A saved trial is refused as not matching the plan only if one of those differs, or a rig that holds a specimen has left the plan. New spares at the end of a list aren't a difference.
 - The worker is handed exactly the rigs that aren't retired. The retired ones give up their specimens before any rig is driven.
-- A worker that has the trial's lock goes on to stop the rigs whether it succeeds or fails, and one without the lock never does. That the stop reaches each rig is only tested.
+- A worker starts only once it has the trial's lock, and then goes on to stop the rigs whether it succeeds or fails. That the stop reaches each rig is only tested.
+- Results are written only through the folder that a worker holds open, and never by a path.
 
 The proofs cover one reading or one call at a time, and the calls that return. They don't cover writing and reading the disk, calling the rigs, or printing the report.
 
 ## What's only tested
 - That a save survives a power cut, and that `run` and `report` pick up the results that were saved.
-- That the rigs' tasks, and two workers, don't overwrite each other's changes. A second worker isn't kept out if `saved` or its `lock` file is removed or replaced during a run ([REVIEWS.md](REVIEWS.md)).
+- That the rigs' tasks don't overwrite each other's changes.
+- That a worker leaves another trial's results alone, and that only one of two workers goes on. The tests move a folder, repoint a link, delete the lock or copy `saved` before each of a run's file operations.
+- That results which can't be read are never taken for a trial that hasn't begun, and that a report marks the new spares.
 - Reading the plan, the HTTP calls to rigs, refusing a status that has no `fault_count`, and the wording and numbers in the report and the log.
 - That the report prints the rounded counts in the right places, that `--round` changes no verdict or wording, that counts are exact without it and in the log, and that a wrong `--round` is refused.
 - That `run` applies each design's own `spoiled` list, before retired rigs give up their specimens, and that `report` doesn't.
@@ -142,4 +165,4 @@ The proofs cover one reading or one call at a time, and the calls that return. T
 The tests compare results with fake rigs that know each seal's real life, under power cuts, kills, disk failures, and lost or late calls. Some of those rigs take several polls to fit a specimen or finish a check, and power cuts and verdicts come in between. Replacements and verdicts are also compared with a plain model. It hasn't been run on real rigs.
 
 ## What's checked at run time
-It checks the plan, and that each counter neither runs backward nor passes its order. It refuses a saved trial that has the wrong layout, counts that contradict each other, a rig with two specimens, an unused spare with strokes, or a survivor that wasn't sound at the target.
+It checks the plan, that each counter neither runs backward nor passes its order, and before each save and order that `saved` is still in place. It refuses a saved trial that has the wrong layout, [impossible counts](#the-saved-results), a rig with two specimens, an unused spare with strokes, or a survivor that wasn't sound at the target.

@@ -1,4 +1,5 @@
 # Reviews
+All four bugs below have been fixed, and the owner has answered the questions. A new spare is now marked in the report. The rest stays as it is, and README.md has the limits that the owner asked for.
 
 ## 2027-01-08, of 8f99b4a
 I ran the built program against fake rigs of my own, and found two bugs. Both need something to happen to the `saved` folder. I found none in counting strokes, verdicts, spares or rounding.
