@@ -7,96 +7,8 @@ import server/scenarios {
   peer_address, power_loss, read_file, run_command, set_disk_fault, set_peer, start_command, wait,
   write_file,
 }
-import ./lab { Lab }
+import ./fixtures/fake_rigs { FakeRigs, without_fault_count }
 import ./protocol { Check, Order, Status }
-
-// The rigs north and south, which each make ten strokes a second.
-shared type FakeRigs {
-  world: Lab,
-  pumped_until_ms: Int? = none,
-  last_read: Map<Text, Status> = Map(),
-  hiding_fault_count: Set<Text> = Set(),
-  scripted: Map<Text, Text> = Map(),  // each of these rigs gives this answer to every call
-}
-
-fn FakeRigs.new() -> FakeRigs {
-  lives: [(Str, Int)] = [
-    ("L1", 150),
-    ("L2", 250),
-    ("L3", 999),
-    ("N1", 999),
-    ("N2", 300),
-    ("N3", 999),
-    ("S1", 999),
-    ("S2", 999),
-  ]
-  FakeRigs { world: Lab.new(["north", "south"], lives) }
-}
-
-fn FakeRigs.pump_until(edit self, now_ms: Int) {
-  @world.pump(now_ms / 100 - (@pumped_until_ms else now_ms) / 100)
-  @pumped_until_ms = now_ms
-}
-
-fn FakeRigs.lose_power(edit self, now_ms: Int) {
-  @pump_until(now_ms)
-  for name in ["north", "south"] { @world.cut_power(name) }
-}
-
-// A fitting or a check then lasts for more than two polls.
-fn FakeRigs.slow_down(edit self) { @world.job_time = 250 }
-
-fn FakeRigs.break_down(edit self, name: Str) { @world.break_down(name) }
-
-fn FakeRigs.miscount(edit self, name: Str) { @world.rigs[name].count += 1000 }
-
-fn FakeRigs.show_leak_at(edit self, name: Str, strokes: u32) {
-  @world.rigs[name].count = strokes
-  @world.rigs[name].check = Check { strokes, leak_ml_per_minute: 50 }
-}
-
-fn FakeRigs.take_out(edit self, name: Str) { @world.swap_specimen(name, none) }
-
-fn FakeRigs.repair(edit self, name: Str) { @world.repair(name) }
-
-fn FakeRigs.set_life(edit self, label: Str, life: Int) { @world.seals[label].life = life }
-
-fn FakeRigs.script(edit self, name: Str, answer: Str) { @scripted[name] = answer }
-
-fn FakeRigs.hide_fault_count(edit self, name: Str) { @hiding_fault_count.add(name) }
-
-fn FakeRigs.show_fault_count(edit self, name: Str) { _ = @hiding_fault_count.swap_remove(name) }
-
-fn without_fault_count(status: Status) -> Text {
-  json.encode(status).replace(",\"fault_count\":{status.fault_count}", "")
-}
-
-FakeRigs is Peers {
-  fn respond(edit self, request: PeerRequest) -> FakeResponse {
-    if @scripted.get(request.peer) is some(body) { return FakeResponse { body } }
-
-    @pump_until(request.at.ms())
-    order: Order = match request.route {
-      ["GET", "status"] => {
-        status = @world.status(request.peer)
-        if @hiding_fault_count.has(request.peer) {
-          return FakeResponse { body: without_fault_count(status) }
-        }
-
-        @last_read[request.peer] = status
-        return FakeResponse { body: json.encode(status) }
-      }
-      ["POST", "fit"] => :fit(request.text_at("specimen"))
-      ["POST", "pump"] => :pump(request.int_at("stop_at"))
-      ["POST", "check"] => :check
-      ["POST", "stop"] => :stop
-      else => return FakeResponse { status: 404 }
-    }
-
-    session = if order is :stop { "" } else { request.text_at("session") }
-    FakeResponse { status: if @world.obey(request.peer, session, order) { 204 } else { 409 } }
-  }
-}
 
 with scenarios, Peers = FakeRigs.new()
 

@@ -1,4 +1,4 @@
-import ./lab { Lab }
+import ./fixtures/lab { Lab }
 import ./protocol { Status }
 
 // A trial on the rigs north and south, and all of its news.

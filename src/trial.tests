@@ -1,4 +1,4 @@
-import ./lab { Lab }
+import ./fixtures/lab { Lab }
 import ./protocol { Check }
 
 const one_check = Rules { target_strokes: 10, check_every_strokes: 10, max_leak_ml_per_minute: 5 }
