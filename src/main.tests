@@ -42,9 +42,12 @@ fn one_seal_plan(rigs: [Str]) -> Text {
     """
 }
 
-fn with_plan(scene: fn()) {
-  scenarios.run(main, autostart: false, files: [("trial/plan.json", usual_plan())], scene)
+// Plays the scene on a machine that has the program and these files.
+pub fn with_files(files: [(Str, [u8])], scene: fn()) {
+  scenarios.run(main, autostart: false, files: files, scene)
 }
+
+fn with_plan(scene: fn()) { with_files([("trial/plan.json", usual_plan())], scene) }
 
 fn edit_plan(from: Str, to: Str) {
   expect usual_plan().contains(from)
@@ -55,34 +58,6 @@ test "before the trial starts, every specimen is waiting" {
   with_plan(() => {
     printed = run_command("report trial")
     expect printed.exit_code == 0 and printed.stdout.count("waiting for a rig") == 6
-  })
-}
-
-table Mistake       | from: Str               | to: Str                          | message: Str {
-  no_target         | `"target_strokes": 300` | `"target_strokes": 0`            | "target_strokes"
-  misspelled        | `"deadline"`            | `"dedline"`                      | "deadline"
-  too_few_specimens | `["L1", "L2", "L3"]`    | `["L1"]`                         | "more survivors than it has specimens"
-  nothing_needed    | `"survivors_needed": 2` | `"survivors_needed": 0`          | "survivors_needed"
-  same_label        | `"N2"`                  | `"L2"`                           | "two specimens have the same label"
-  same_design       | `"Nitrile"`             | `"Leather"`                      | "two designs have the same name"
-  same_rig          | `"name": "south"`       | `"name": "north"`                | "two rigs have the same name"
-  blank_label       | `"N2"`                  | `" "`                            | "can't be blank"
-  bad_url           | "http://"               | "ftp://"                         | "rig north needs an http or https URL"
-  blank_spare       | `"L3"]`                 | `"L3"], "spares": [" "]`         | "can't be blank"
-  same_spare        | `"L3"]`                 | `"L3"], "spares": ["S1", "S1"]`  | "spares have the same label"
-  shared_spare      | `3"]`                   | `3"], "spares": ["S1"]`          | "spares have the same label"
-  spare_in_use      | `"L3"]`                 | `"L3"], "spares": ["N1"]`        | "spares have the same label"
-  needs_spares      | `"L1", `                | `"L1"], "spares": [`             | "more survivors than it has specimens"
-  stray_spoiled     | `"L3"]`                 | `"L3"], "spoiled": ["L1", "L4"]` | "spoiled can only name"
-  no_pause          | `"rigs"`                | `"poll_seconds": 0, "rigs"`      | "has to be above 0"
-}
-
-test "a mistake in the plan is named" {
-  mistake = each(Mistake.all)
-  with_plan(() => {
-    edit_plan(mistake.from, mistake.to)
-    refused = run_command("report trial")
-    expect refused.exit_code == 2 and refused.stderr.contains(mistake.message)
   })
 }
 
@@ -120,24 +95,6 @@ test "a second worker is refused, and a report isn't" {
     expect second.exit_code == 1 and second.stderr.contains("another worker")
     expect run_command("report trial").stdout.contains("running: ")
     expect first.wait_for_exit(10m) == 0
-  })
-}
-
-test "the terms of a trial can't change once it has begun" {
-  with_plan(() => {
-    expect run_command("run trial").exit_code == 0
-    for (from, to) in [
-      (`"target_strokes": 300`, `"target_strokes": 200`),
-      (`"check_every_strokes": 200`, `"check_every_strokes": 100`),
-      (`"max_leak_ml_per_minute": 5`, `"max_leak_ml_per_minute": 60`),
-      ("Leather", "Hide"),
-      ("L3", "L4"),
-      (`"survivors_needed": 2`, `"survivors_needed": 1`),
-    ] {
-      edit_plan(from, to)
-      refused = run_command("run trial")
-      expect refused.exit_code == 2 and refused.stderr.contains("can't change")
-    }
   })
 }
 
@@ -867,16 +824,6 @@ test "spares can't be removed, renamed or reordered once a run has had them" {
   })
 }
 
-test "a spare can't be made a specimen, which would add a place" {
-  with_plan(() => {
-    edit_plan(`"L2", "L3"]`, `"L2"], "spares": ["L3"]`)
-    expect run_command("run trial").exit_code == 0
-    write_file("trial/plan.json", usual_plan())
-    refused = run_command("run trial")
-    expect refused.exit_code == 2 and refused.stderr.contains("specimens can't change")
-  })
-}
-
 // Starts a run, and returns halfway between two polls. Each order is for 50 strokes.
 fn start_with(planned: Str) -> scenarios.HostProcess {
   write_file("trial/plan.json", planned.replace(`"rigs"`, `"strokes_ahead": 50, "rigs"`))
@@ -1064,15 +1011,6 @@ test "a run spoils seals for good, even past the deadline, and skips a spoiled s
     write_file("trial/plan.json", plan_with(["S1", "S2", "S3"], ["S1", "S1"], year: 2020))
     again = run_command("run trial")
     expect again.stdout == stopped.stdout and again.stderr == ""
-  })
-}
-
-test "a design can't spoil another's specimen" {
-  with_plan(() => {
-    planned = plan_naming([("Leather", "L1"), ("Nitrile", "N1")], 2020)
-    write_file("trial/plan.json", planned.replace(`["L1"]`, `["L1"], "spoiled": ["N1"]`))
-    refused = run_command("run trial")
-    expect refused.exit_code == 2 and refused.stdout == "" and refused.stderr.contains("spoiled")
   })
 }
 
