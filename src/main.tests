@@ -54,39 +54,6 @@ fn edit_plan(from: Str, to: Str) {
   write_file("trial/plan.json", usual_plan().replace(from, to))
 }
 
-test "before the trial starts, every specimen is waiting" {
-  with_plan(() => {
-    printed = run_command("report trial")
-    expect printed.exit_code == 0 and printed.stdout.count("waiting for a rig") == 6
-  })
-}
-
-test "a whole trial gives each design its verdict" {
-  with_plan(() => {
-    finished = run_command("run trial")
-    expect finished.exit_code == 0
-    expect finished.stdout == """
-      Target: 300 strokes
-
-      Leather: failed (0 of 3 survived, 2 needed)
-        L1  north  failed between 0 and 200 strokes
-        L2  south  failed between 200 and 300 strokes
-        L3  north  no longer needed: 100 confirmed strokes, not checked
-
-      Nitrile: passed (2 of 3 survived, 2 needed)
-        N1  south  survived 300 strokes
-        N2  north  survived 300 strokes
-        N3  -      not needed
-
-      """
-    expect run_command("report trial") == CommandResult { stdout: finished.stdout }
-
-    // The log gives a result before the reassignment that it caused.
-    (_, later) = finished.stderr.cut_text("N1: survived")
-    expect later is some(rest) and rest.contains("L2: fit it in rig south")
-  })
-}
-
 test "a second worker is refused, and a report isn't" {
   with_plan(() => {
     first = start_command("run trial")
@@ -140,137 +107,6 @@ test "a trial that was saved with no word of what's taken out reads as it did un
     _ = start_command("run trial")
     wait(5s)
     expect run_command("report trial").stdout.count("to be refitted: 100 confirmed strokes") == 2
-  })
-}
-
-fn are_all_stopped() -> Bool { Peers.world.rigs.all((_, each) => each.stop_at == 0) }
-
-test "the deadline stops the rigs without failing a seal, and a later one resumes the trial" {
-  with_plan(() => {
-    edit_plan("10:00:00Z", "09:00:25Z")
-    stopped = run_command("run trial")
-    expect stopped.exit_code == 3 and are_all_stopped()
-    expect stopped.stdout.count("inconclusive") == 2 and not stopped.stdout.contains("failed")
-    expect stopped.stdout.count("stopped by the deadline: 100 confirmed strokes") == 2
-    expect run_command("report trial").stdout == stopped.stdout
-
-    since = checkpoint()
-    expect run_command("run trial").stdout == stopped.stdout
-    expect since.outgoing_calls("").size == since.outgoing_calls("POST /stop").size
-
-    write_file("trial/plan.json", usual_plan())
-    expect run_command("run trial").stdout.contains("Nitrile: passed")
-  })
-}
-
-test "the deadline is kept when the clock is put forward" {
-  with_plan(() => {
-    worker = start_command("run trial")
-    wait(15s)
-    move_clock(1h)
-    expect worker.wait_for_exit(2s) == 3 and are_all_stopped()
-  })
-}
-
-test "a save that's under way at the deadline is finished, and is in the last report" {
-  seconds = each(11..50)
-  with_plan(() => {
-    edit_plan("10:00:00Z", "09:00:{seconds}Z")
-    worker = start_command("run trial")
-    wait(5s)
-    set_disk_fault(:slow(1s))
-    expect worker.wait_for_exit(2m) == 3 and are_all_stopped()
-    set_disk_fault(:ok)
-    expect run_command("report trial").stdout == worker.stdout()
-  })
-}
-
-test "a rig leaves a design as soon as it has its verdict, and doesn't wait for its next poll" {
-  with_plan(() => {
-    edit_plan(`["L1", "L2", "L3"]`, `["L1", "L3"]`)
-    worker = start_command("run trial")
-    wait(35s)
-
-    // North is held up until south has a Leather seal too. It's then slow, so their polls drift
-    // apart.
-    set_peer("north", :down)
-    expect becomes_true(2m, () => Peers.world.rigs["south"].fitted == "L3")
-    set_peer("north", :slow(2s))
-    expect becomes_true(1m, () => worker.stderr().contains("Leather: failed"))
-    wait(100ms)
-    expect Peers.world.rigs["south"].fitted == "N3" and Peers.world.seals["L3"].strokes < 300
-  })
-}
-
-test "the rigs are read as often as the plan says" {
-  with_plan(() => {
-    edit_plan(`"rigs"`, `"poll_seconds": 4, "rigs"`)
-    since = checkpoint()
-    _ = start_command("run trial")
-    wait(18s)
-    expect since.outgoing_calls("GET /status").count(call => call.peer == "north") == 5
-  })
-}
-
-test "a signal stops the rigs, and the next run loses no strokes" {
-  with_plan(() => {
-    first = start_command("run trial")
-    wait(15s)
-    expect not are_all_stopped()
-    first.signal(:term)
-    expect first.wait_for_exit(1s) == 143 and are_all_stopped()
-
-    expect run_command("run trial").stdout.contains("N1  south  survived 300 strokes")
-    expect Peers.world.seals["N1"].strokes == 300
-  })
-}
-
-test "a signal isn't reported as the deadline" {
-  with_plan(() => {
-    worker = start_command("run trial")
-    wait(25s)
-    worker.signal(:int)
-    expect worker.wait_for_exit(1s) == 130
-    expect worker.stdout().count("undecided") == 2 and not worker.stdout().contains("deadline")
-    expect run_command("report trial").stdout == worker.stdout()
-  })
-}
-
-test "however a run ends, it prints what `report` then prints" {
-  deadline = each("08:00:00Z", "09:00:30Z", "10:00:00Z")
-  delay = each(5s, 25s, 32s, 75s, 10m)
-  with_plan(() => {
-    edit_plan("10:00:00Z", deadline)
-
-    // This makes stopping slow, so that a signal can come between the deadline and the exit.
-    set_peer("south", :slow(4s))
-    worker = start_command("run trial")
-    wait(delay)
-    if worker.exit_code() is none { worker.signal(each(:int, :term, :hup)) }
-    _ = worker.wait_for_exit(10s)
-    expect run_command("report trial") == CommandResult { stdout: worker.stdout() }
-  })
-}
-
-test "when a save fails, the rigs are stopped and get no order that wasn't saved" {
-  with_plan(() => {
-    first = start_command("run trial")
-    wait(15s)
-    since = checkpoint()
-    set_disk_fault(:full)
-    expect first.wait_for_exit(1m) == 1 and are_all_stopped()
-    expect since.outgoing_calls("POST /pump").is_empty()
-  })
-}
-
-test "a worker that can't save as it starts stops the rigs that the last one left pumping" {
-  with_plan(() => {
-    _ = start_command("run trial")
-    wait(15s)
-    power_loss()
-    expect not are_all_stopped()
-    set_disk_fault(:full)
-    expect run_command("run trial").exit_code == 1 and are_all_stopped()
   })
 }
 
@@ -330,34 +166,6 @@ test "a retired rig is never called, even if it would answer" {
 
 fn saved_trial() -> Trial {
   json.decode_saved<Trial>(read_file("trial/saved/trial.json") else panic("nothing was saved"))
-}
-
-test "every count that's read is saved, and a rig pumps only as far beyond it as the plan says" {
-  ahead = each(30, 100, 150)
-  with_plan(() => {
-    edit_plan(`"rigs"`, "\"strokes_ahead\": {ahead}, \"rigs\"")
-    worker = start_command("run trial")
-    var furthest = 0
-
-    // It looks halfway between the polls.
-    wait(5s)
-    while worker.exit_code() is none {
-      for tried in saved_trial().designs.filter(each => each.is_undecided()) {
-        for seal in tried.specimens {
-          rig = seal.rig else continue
-          status = Peers.last_read[rig]
-          if seal.state is not :on_rig or status.specimen != seal.label { continue }
-          stop_at = Peers.world.rigs[rig].stop_at
-          expect seal.wear.seen == status.strokes and stop_at == seal.wear.ordered
-          furthest = max(furthest, stop_at - status.strokes)
-        }
-      }
-
-      wait(10s)
-    }
-
-    expect worker.exit_code() == 0 and furthest == ahead
-  })
 }
 
 // Runs the trial to its end. No rig has a fault, so no specimen may be blamed on one.
@@ -1303,7 +1111,7 @@ test "a worker stops, and leaves another trial alone, when its link is pointed a
     link("b", "current")
     _ = worker.wait_for_exit(1h)
     expect read_file("b/saved/trial.json") == results_of_b
-    expect worker.exit_code() == 1 and worker.stdout() == "" and are_all_stopped()
+    expect worker.exit_code() == 1 and worker.stdout() == "" and Peers.are_all_stopped()
     expect worker.stderr().contains("has been moved or replaced")
     expect run_command("run a").stdout.contains("L1  north  survived 3,000 strokes")
   })
@@ -1318,7 +1126,7 @@ test "a worker stops, and leaves another trial alone, when that trial is given i
     rename("b", "a")
     _ = worker.wait_for_exit(1h)
     expect read_file("a/saved/trial.json") == results_of_b
-    expect worker.exit_code() == 1 and worker.stdout() == "" and are_all_stopped()
+    expect worker.exit_code() == 1 and worker.stdout() == "" and Peers.are_all_stopped()
     expect worker.stderr().contains("has been moved or replaced")
     expect run_command("run old").stdout.contains("L1  north  survived 3,000 strokes")
   })
@@ -1367,7 +1175,7 @@ test "wherever in a run its path comes to lead to another trial, that trial is l
     })
 
     now_of_b = read_file("b/saved/trial.json") else read_file("a/saved/trial.json")
-    expect now_of_b == results_of_b and are_all_stopped()
+    expect now_of_b == results_of_b and Peers.are_all_stopped()
     expect since.outgoing_calls("POST /fit").all(call => call.peer == "north")
   })
 }
