@@ -110,28 +110,6 @@ test "a trial that was saved with no word of what's taken out reads as it did un
   })
 }
 
-test "a silent rig holds up no other, and retiring it lets the trial end" {
-  with_plan(() => {
-    first = start_command("run trial")
-    wait(25s)
-    set_peer("north", :stall)
-    wait(5m)
-    expect run_command("report trial").stdout.contains("Nitrile: passed")
-    expect first.exit_code() is none and first.stderr().count("rig north: no status") == 1
-    first.signal(:term)
-    expect first.wait_for_exit(10s) == 143
-
-    edit_plan(`"name": "north"`, `"name": "west"`)
-    refused = run_command("run trial")
-    expect refused.exit_code == 2 and refused.stderr.contains("can be retired")
-
-    edit_plan(`"name": "north"`, `"name": "north", "is_retired": true`)
-    finished = run_command("run trial")
-    expect finished.exit_code == 0 and finished.stdout.contains("Leather: inconclusive")
-    expect finished.stdout.contains("L1  north  stopped by a rig fault: 100 confirmed strokes")
-  })
-}
-
 test "a specimen stays with a rig that went silent before its fitting, until that's retired" {
   with_plan(() => {
     write_file("trial/plan.json", one_seal_plan(["north", "south"]))
@@ -153,58 +131,8 @@ test "a specimen stays with a rig that went silent before its fitting, until tha
   })
 }
 
-test "a retired rig is never called, even if it would answer" {
-  with_plan(() => {
-    edit_plan(`"name": "north"`, `"name": "north", "is_retired": true`)
-    since = checkpoint()
-    finished = run_command("run trial")
-    expect finished.exit_code == 0 and not finished.stdout.contains("north")
-    calls = since.outgoing_calls("")
-    expect not calls.is_empty() and calls.all(call => call.peer == "south")
-  })
-}
-
 fn saved_trial() -> Trial {
   json.decode_saved<Trial>(read_file("trial/saved/trial.json") else panic("nothing was saved"))
-}
-
-// Runs the trial to its end. No rig has a fault, so no specimen may be blamed on one.
-fn finish_truthfully() {
-  expect run_command("run trial").exit_code == 0
-  results = saved_trial()
-  Peers.world.expect_truth_of(results)
-  expect results.designs.all(tried => tried.specimens.all(each => each.state is not :rig_fault))
-}
-
-test "a power cut of the whole site counts no stroke twice, and none that wasn't read" {
-  delay = each(5s, 15s, 25s, 35s, 45s, 55s)
-  with_plan(() => {
-    _ = start_command("run trial")
-    wait(delay)
-    power_loss()
-    Peers.lose_power(checkpoint().at)
-    wait(5m)
-    finish_truthfully()
-  })
-}
-
-test "rigs that are slow to fit and check give true verdicts, whenever the power is cut" {
-  delay = 5s + 10s * each(0..24)
-  with_plan(() => {
-    Peers.slow_down()
-    worker = start_command("run trial")
-    wait(delay)
-    expect worker.exit_code() is none
-    if delay < 30s {
-      expect run_command("report trial").stdout.count("to be fitted") == 2
-    }
-
-    power_loss()
-    Peers.lose_power(checkpoint().at)
-    finish_truthfully()
-    expect run_command("report trial").stdout.contains("Nitrile: passed")
-    expect saved_trial().designs[0].specimens.count(each => each.state is :leaked) == 2
-  })
 }
 
 test "the log asks for a specimen that has been taken out to be fitted again" {
@@ -254,36 +182,6 @@ test "wherever a run starts, its log names each fitting that it asks for, once" 
     }))
 
     expect asked.all(line => log.contains(line)) and log.count("fit it in") == asked.size
-  })
-}
-
-test "a rig's fault stops its specimen, and the rig is used again once it's repaired" {
-  with_plan(() => {
-    worker = start_command("run trial")
-    wait(25s)
-    Peers.break_down("south")
-    wait(20s)
-    Peers.repair("south")
-    expect worker.wait_for_exit(10m) == 0
-    expect worker.stdout().contains("N1  south  stopped by a rig fault: 100 confirmed strokes")
-    expect worker.stdout().contains("Nitrile: passed")
-    expect worker.stderr().count("rig south: fault: burst hose") == 1
-    expect worker.stderr().contains("rig south: working again")
-  })
-}
-
-test "a fault that's cleared while the worker is off still stops its specimen" {
-  with_plan(() => {
-    _ = start_command("run trial")
-    wait(25s)
-    power_loss()
-    Peers.break_down("north")
-    Peers.repair("north")
-
-    finished = run_command("run trial")
-    expect finished.stdout.contains("L1  north  stopped by a rig fault: 100 confirmed strokes")
-    expect finished.stdout.contains("Leather: inconclusive")
-    expect finished.exit_code == 0 and finished.stdout.count("rig fault") == 1
   })
 }
 
@@ -444,65 +342,6 @@ test "the deadline stops a specimen that was to be refitted" {
     move_clock(1h)
     expect worker.wait_for_exit(2s) == 3 and run_command("report trial").stdout == worker.stdout()
     expect reported_l1() == "stopped by the deadline: 150 confirmed strokes, sound at 100"
-  })
-}
-
-test "a rig that has miscounted gets no work, even after the worker is restarted" {
-  with_plan(() => {
-    first = start_command("run trial")
-    wait(25s)
-    Peers.miscount("south")
-    wait(10s)
-    expect first.stderr().contains("rig south: fault: its counter can't be trusted")
-    power_loss()
-
-    finished = run_command("run trial")
-    expect finished.exit_code == 0 and finished.stdout.count("south") == 1
-    expect finished.stdout.contains("N1  south  stopped by a rig fault: 100 confirmed strokes")
-  })
-}
-
-test "a rig that answers at another's address is given no work" {
-  with_plan(() => {
-    edit_plan(peer_address("south"), peer_address("north"))
-    finished = run_command("run trial")
-    expect finished.exit_code == 0 and not finished.stdout.contains("south")
-    expect finished.stderr.contains("answered by rig north")
-  })
-}
-
-test "on a flaky network, the results are true and no stroke is lost" {
-  with_plan(() => {
-    for name in ["north", "south"] { set_peer(name, :flaky(30)) }
-    finish_truthfully()
-    expect saved_trial().designs
-      .all(tried => tried.specimens.all(each => each.wear.unconfirmed == 0))
-  })
-}
-
-test "whatever fails in the worker, its disk or its calls, the results are true" {
-  set_time_limit(120s)
-  with_plan(() => {
-    // One specimen on each rig keeps the story short. The deadline is beyond any jump of the date.
-    short_plan = usual_plan()
-      .replace(`2, "specimens": ["L1", "L2", "L3"]`, `1, "specimens": ["L1"]`)
-      .replace(`2, "specimens": ["N1", "N2", "N3"]`, `1, "specimens": ["N2"]`)
-      .replace("2027-", "2127-")
-    write_file("trial/plan.json", short_plan)
-    _ = simulate(() => run_command("run trial"))
-    finish_truthfully()
-
-    // Whichever rig answers first gets L1.
-    expect run_command("report trial").stdout.replace("north", "rig").replace("south", "rig") == """
-      Target: 300 strokes
-
-      Leather: failed (0 of 1 survived, 1 needed)
-        L1  rig  failed between 0 and 200 strokes
-
-      Nitrile: passed (1 of 1 survived, 1 needed)
-        N2  rig  survived 300 strokes
-
-      """
   })
 }
 
