@@ -7,7 +7,8 @@ import server/scenarios {
   peer_address, power_loss, read_file, run_command, set_disk_fault, set_peer, start_command, wait,
   write_file,
 }
-import ./fixtures/fake_rigs { FakeRigs, without_fault_count }
+import ./fixtures/fake_rigs { FakeRigs, FitOrder }
+import ./fixtures/scripted_rig { have_read, north_at, reported_l1, start_with_l1_fitted }
 import ./protocol { Check, Order, Status }
 
 with scenarios, Peers = FakeRigs.new()
@@ -110,239 +111,8 @@ test "a trial that was saved with no word of what's taken out reads as it did un
   })
 }
 
-test "a specimen stays with a rig that went silent before its fitting, until that's retired" {
-  with_plan(() => {
-    write_file("trial/plan.json", one_seal_plan(["north", "south"]))
-    Peers.slow_down()
-    set_peer("south", :down)
-    first = start_command("run trial")
-    wait(5s)
-    set_peer("north", :down)
-    set_peer("south", :ok)
-    wait(10m)
-    expect reported_l1() == "to be fitted" and Peers.world.rigs["south"].fitted is none
-    first.signal(:term)
-    expect first.wait_for_exit(10s) == 143
-
-    retired = one_seal_plan(["north", "south"])
-      .replace(`"name": "north"`, `"name": "north", "is_retired": true`)
-    write_file("trial/plan.json", retired)
-    expect run_command("run trial").stdout.contains("L1  south  failed between 100 and 200 strokes")
-  })
-}
-
 fn saved_trial() -> Trial {
   json.decode_saved<Trial>(read_file("trial/saved/trial.json") else panic("nothing was saved"))
-}
-
-test "the log asks for a specimen that has been taken out to be fitted again" {
-  with_plan(() => {
-    worker = start_command("run trial")
-    wait(15s)
-    Peers.slow_down()
-    Peers.take_out("north")
-    wait(1m)
-    expect worker.stderr().count("L1: fit it in rig north") == 2
-  })
-}
-
-fn waiting_fittings() -> Size {
-  Peers.world.rigs.count((_, each) => each.job is some(:fit(_)))
-}
-
-test "Ctrl-C calls off the fittings that are waiting, and the next run asks for them again" {
-  with_plan(() => {
-    Peers.slow_down()
-    first = start_command("run trial")
-    wait(5s)
-    expect waiting_fittings() == 2
-    first.signal(:int)
-    expect first.wait_for_exit(1s) == 130 and waiting_fittings() == 0
-
-    _ = start_command("run trial")
-    wait(5s)
-    expect waiting_fittings() == 2
-  })
-}
-
-data FitOrder is json.Json { session: Text, specimen: Text }
-
-test "wherever a run starts, its log names each fitting that it asks for, once" {
-  delay = 5s + 20s * each(0..12)
-  with_plan(() => {
-    Peers.slow_down()
-    _ = start_command("run trial")
-    wait(delay)
-    power_loss()
-
-    since = checkpoint()
-    log = run_command("run trial").stderr
-    asked = Set.of(since.outgoing_calls("POST /fit").map(call => {
-      "{json.decode<FitOrder>(call.body).specimen}: fit it in rig {call.peer}"
-    }))
-
-    expect asked.all(line => log.contains(line)) and log.count("fit it in") == asked.size
-  })
-}
-
-// The status of north while it holds L1.
-fn north_at(strokes: u32) -> Status {
-  Status { rig: "north", session: "a", strokes, is_pumping: false, specimen: "L1", fault_count: 3 }
-}
-
-// The rig gives this status from now on, and one poll passes.
-fn have_read(status: Status) {
-  Peers.script(status.rig, json.encode(status))
-  wait(10s)
-}
-
-// Returns halfway between two polls, once L1 has been seen fitted in north.
-fn start_with_l1_fitted() -> scenarios.HostProcess {
-  write_file("trial/plan.json", one_seal_plan(["north"]))
-  Peers.script("north", json.encode(north_at(0)))
-  worker = start_command("run trial")
-  wait(15s)
-  worker
-}
-
-// Returns what `report` says of L1, which is its last specimen and is on north.
-fn reported_l1() -> Text {
-  (_, outcome) = run_command("report trial").stdout.cut_text("\n  L1  north  ")
-  (outcome else panic("L1 isn't on north")).trim_suffix("\n")
-}
-
-fn lines_on_norths_count(log: Str) -> Size {
-  log.lines().count(line => line.contains("north") and line.contains("fault_count"))
-}
-
-test "a rig that doesn't count its faults can't turn a breakdown into a failed seal" {
-  with_plan(() => {
-    write_file("trial/plan.json", one_seal_plan(["north"]))
-    Peers.hide_fault_count("north")
-    worker = start_command("run trial")
-    wait(15s)
-    Peers.break_down("north")
-    Peers.repair("north")
-    _ = worker.wait_for_exit(1h)
-    expect worker.stdout() == """
-      Target: 300 strokes
-
-      Leather: inconclusive (0 of 1 survived, 1 needed)
-        L1  -  not started by the deadline
-
-      """
-  })
-}
-
-test "a rig that doesn't count its faults gets no work, and the others carry on" {
-  with_plan(() => {
-    write_file("trial/plan.json", one_seal_plan(["north", "south"]))
-    Peers.hide_fault_count("north")
-    Peers.set_life("L1", 999)
-    since = checkpoint()
-    finished = run_command("run trial")
-    expect finished.exit_code == 0 and finished.stdout.contains("L1  south  survived 300 strokes")
-
-    expect since.outgoing_calls("GET /status").count(call => call.peer == "north") > 5
-    for order in ["POST /fit", "POST /pump", "POST /check"] {
-      expect since.outgoing_calls(order).all(call => call.peer == "south")
-    }
-
-    expect lines_on_norths_count(finished.stderr) == 1
-  })
-}
-
-test "a missing count of faults is logged once, however the rest of the status changes" {
-  with_plan(() => {
-    write_file("trial/plan.json", one_seal_plan(["north"]))
-    Peers.script("north", without_fault_count(north_at(0)))
-    worker = start_command("run trial")
-    for strokes in [7, 70, 700] {
-      wait(10s)
-      Peers.script("north", without_fault_count(north_at(u32(strokes))))
-    }
-
-    wait(15s)
-    expect lines_on_norths_count(worker.stderr()) == 1
-  })
-}
-
-test "strokes from a status with no count of faults wait for one that has it" {
-  with_plan(() => {
-    _ = start_with_l1_fitted()
-    have_read(north_at(50))
-    Peers.script("north", without_fault_count(north_at(60)))
-    wait(10s)
-    expect reported_l1() == "running: 50 confirmed strokes, not checked"
-    have_read(north_at(70))
-    expect reported_l1() == "running: 70 confirmed strokes, not checked"
-  })
-}
-
-test "whenever a rig leaves out its count of faults, nothing is counted or ordered until it's back" {
-  delay = 5s + 10s * each(0..5)
-  with_plan(() => {
-    write_file("trial/plan.json", one_seal_plan(["north"]))
-    worker = start_command("run trial")
-    wait(delay)
-    before = saved_trial()
-    since = checkpoint()
-    Peers.hide_fault_count("north")
-    wait(1m)
-    expect saved_trial() == before
-    expect since.outgoing_calls("").size == since.outgoing_calls("GET /status").size
-
-    Peers.show_fault_count("north")
-    expect worker.wait_for_exit(2m) == 0
-    expect worker.stdout().contains("L1  north  failed between 100 and 200 strokes")
-  })
-}
-
-test "a specimen that has been taken out isn't reported as running" {
-  with_plan(() => {
-    _ = start_with_l1_fitted()
-    have_read(north_at(50))
-    have_read(Status { ..north_at(50), specimen: each(none, "N1") })
-    expect reported_l1() == "to be refitted: 50 confirmed strokes, not checked"
-  })
-}
-
-// L1 passes its check at 100, is read at 150, and is then taken out.
-fn start_and_take_out_l1() -> scenarios.HostProcess {
-  worker = start_with_l1_fitted()
-  have_read(Status { ..north_at(100), check: Check { strokes: 100, leak_ml_per_minute: 0 } })
-  have_read(north_at(150))
-  have_read(Status { ..north_at(150), specimen: none })
-  expect reported_l1() == "to be refitted: 150 confirmed strokes, sound at 100"
-  worker
-}
-
-test "a specimen is still to be refitted while the worker is off, and until it's read fitted" {
-  with_plan(() => {
-    worker = start_and_take_out_l1()
-    worker.signal(:int)
-    expect worker.wait_for_exit(1s) == 130
-    expect run_command("report trial").stdout == worker.stdout()
-    expect reported_l1() == "to be refitted: 150 confirmed strokes, sound at 100"
-
-    set_peer("north", :down)
-    _ = start_command("run trial")
-    wait(15s)
-    expect reported_l1() == "to be refitted: 150 confirmed strokes, sound at 100"
-
-    set_peer("north", :ok)
-    have_read(Status { ..north_at(0), session: "b" })
-    expect reported_l1() == "running: 150 confirmed strokes, sound at 100"
-  })
-}
-
-test "the deadline stops a specimen that was to be refitted" {
-  with_plan(() => {
-    worker = start_and_take_out_l1()
-    move_clock(1h)
-    expect worker.wait_for_exit(2s) == 3 and run_command("report trial").stdout == worker.stdout()
-    expect reported_l1() == "stopped by the deadline: 150 confirmed strokes, sound at 100"
-  })
 }
 
 // The names and labels are given as they're written in JSON.
@@ -1309,6 +1079,7 @@ test "saved counts that are only just possible are accepted" {
 
 test "a trial still opens with more strokes in doubt than a counter can hold" {
   with_plan(() => {
+    write_file("trial/plan.json", one_seal_plan(["north"]))
     _ = start_with_l1_fitted()
     for session in ["b", "c", "d"] { have_read(Status { ..north_at(u32.max_value()), session }) }
     expect saved_trial().designs[0].specimens[0].wear.unconfirmed > 3 * Int(u32.max_value())
