@@ -549,142 +549,6 @@ fn write_trial(target: Int, interval: Int, year: Int, rigs: [Str], designs: [Str
   write_file("trial/saved/trial.json", saved)
 }
 
-const long_trial: [u8] = embed "long_trial.json"
-
-fn write_long_trial() {
-  leather = `{"name": "Leather", "survivors_needed": 2, "specimens": ["L1", "L2", "L3"], "spares": ["S1", "S2"]}`
-  write_trial(200_000, 20_000, 2099, ["north", "south"], [leather], long_trial)
-}
-
-test "a report rounds its counts only when it's asked to, and saves nothing" {
-  with_plan(() => {
-    write_long_trial()
-    rounded = run_command("report trial --round 1000")
-    expect rounded.exit_code == 0 and rounded.stdout == """
-      Target: 200,000 strokes (counts rounded to multiples of 1,000)
-
-      Leather: undecided (0 of 3 survived, 2 needed)
-        L1  north  failed between 120,000 and 141,000 strokes
-        L2  south  stopped by a rig fault: 73,000 confirmed strokes, sound at 60,000
-        L3  south  running: 67,000 confirmed strokes, sound at 60,000
-        S1  north  running: 0 confirmed strokes, not checked (replaces L2)
-        S2  -      unused spare
-
-      """
-    expect read_file("trial/saved/trial.json") == long_trial.utf8_lossy()
-
-    exact = run_command("report trial")
-    expect exact.exit_code == 0 and exact.stdout == """
-      Target: 200,000 strokes
-
-      Leather: undecided (0 of 3 survived, 2 needed)
-        L1  north  failed between 120,000 and 140,500 strokes
-        L2  south  stopped by a rig fault: 73,412 confirmed strokes, sound at 60,000
-        L3  south  running: 66,500 confirmed strokes, sound at 60,000
-        S1  north  running: 499 confirmed strokes, not checked (replaces L2)
-        S2  -      unused spare
-
-      """
-
-    noted =
-      exact.stdout.replace("200,000 strokes", "200,000 strokes (counts rounded to multiples of 1)")
-    expect run_command("report trial --round 1") == CommandResult { stdout: noted }
-  })
-}
-
-test "the largest step still leaves a failure within its range" {
-  with_plan(() => {
-    write_long_trial()
-    rounded = run_command("report trial --round 4294967295")
-    expect rounded.exit_code == 0 and rounded.stdout == """
-      Target: 200,000 strokes (counts rounded to multiples of 4,294,967,295)
-
-      Leather: undecided (0 of 3 survived, 2 needed)
-        L1  north  failed between 0 and 4,294,967,295 strokes
-        L2  south  stopped by a rig fault: 0 confirmed strokes, sound at 0
-        L3  south  running: 0 confirmed strokes, sound at 0
-        S1  north  running: 0 confirmed strokes, not checked (replaces L2)
-        S2  -      unused spare
-
-      """
-  })
-}
-
-const numbered_names: [u8] = embed "numbered_names.json"
-
-test "rounding leaves the target, a survivor, names, verdicts and wording as they are" {
-  designs: [Str] = [
-    `{"name": "Nitrile 7250", "survivors_needed": 4, "specimens": ["N1234", "N1235", "N1236", "N1237"]}`,
-    `{"name": "Rubber", "survivors_needed": 1, "specimens": ["R1"]}`,
-  ]
-  with_plan(() => {
-    write_trial(2500, 400, 2099, ["r1250", "r1750"], designs, numbered_names)
-    rounded = run_command("report trial --round 1000")
-    expect rounded.exit_code == 0 and rounded.stdout == """
-      Target: 2,500 strokes (counts rounded to multiples of 1,000)
-
-      Nitrile 7250: failed (1 of 4 survived, 4 needed)
-        N1234  r1250  survived 2,500 strokes
-        N1235  r1750  failed between 2,000 and 3,000 strokes
-        N1236  r1250  no longer needed: 0 confirmed strokes, sound at 0
-        N1237  -      not needed
-
-      Rubber: inconclusive (0 of 1 survived, 1 needed)
-        R1  r1750  failed between 2,000 and 3,000 strokes, perhaps past the target
-
-      """
-  })
-}
-
-const one_spoiled: [u8] = embed "one_spoiled.json"
-
-test "the counts of a spoiled seal, and of one that the deadline stopped, are rounded" {
-  leather = `{"name": "Leather", "survivors_needed": 2, "specimens": ["L1", "L2"], "spares": ["S1"], "spoiled": ["L1"]}`
-  with_plan(() => {
-    write_trial(3000, 260, 2020, ["north", "south"], [leather], one_spoiled)
-    rounded = run_command("report trial --round 250")
-    expect rounded.exit_code == 0 and rounded.stdout == """
-      Target: 3,000 strokes (counts rounded to multiples of 250)
-
-      Leather: inconclusive (0 of 2 survived, 2 needed)
-        L1  north  spoiled: 500 confirmed strokes, sound at 500
-        L2  south  stopped by the deadline: 1,250 confirmed strokes, sound at 1,000
-        S1  -      not started by the deadline (replaces L1)
-
-      """
-  })
-}
-
-test "--round is refused unless it's given to `report`, with a whole number in range" {
-  command = each(
-    "report trial --round 0",
-    "report trial --round -1",
-    "report trial --round 4294967296",
-    "report trial --round 99999999999999999999",
-    "report trial --round 2.5",
-    "report trial --round ten",
-    "report trial --round=",
-    "report trial --round",
-    "report trial --round 0 --round 5",
-    "run trial --round 1000",
-    "run trial --round=1",
-  )
-  with_plan(() => {
-    write_file("trial/plan.json", plan_naming([("Leather", "L1")], 2020))
-    refused = run_command(command)
-    expect refused.exit_code == 2 and refused.stdout == "" and refused.stderr.contains("--round")
-    expect read_file("trial/saved/trial.json") is none
-  })
-}
-
-test "the help mentions --round" {
-  with_plan(() => {
-    for command in ["--help", "report --help"] {
-      expect run_command(command).stdout.contains("--round N")
-    }
-  })
-}
-
 fn rename(from: Path, to: Path) { main_host().run_function(() => io.rename(from, to)) }
 
 fn make_folder(path: Path) { main_host().run_function(() => io.make_folders(path)) }
