@@ -8,6 +8,7 @@ import server/scenarios {
   write_file,
 }
 import ./fixtures/fake_rigs { FakeRigs, FitOrder }
+import ./fixtures/older_layouts { three_designs, two_running }
 import ./fixtures/scripted_rig { have_read, north_at, reported_l1, start_with_l1_fitted }
 import ./protocol { Check, Order, Status }
 
@@ -87,109 +88,8 @@ test "a saved trial that breaks the rules is refused" {
   })
 }
 
-const first_version: [u8] = embed "first_version.json"
-
-test "a trial that the first version saved is resumed" {
-  with_plan(() => {
-    write_file("trial/saved/trial.json", first_version)
-    finished = run_command("run trial")
-    expect finished.exit_code == 0 and not finished.stdout.contains("rig fault")
-    expect finished.stderr.contains("N1: the counter was reset, so up to 100 strokes")
-    expect finished.stdout.contains("N1  south  survived 300 strokes")
-  })
-}
-
-test "a trial that was saved with no word of what's taken out reads as it did until it's next run" {
-  with_plan(() => {
-    write_file("trial/saved/trial.json", first_version)
-    expect run_command("report trial").stdout.count("running: 100 confirmed strokes") == 2
-
-    // Both rigs are empty.
-    _ = start_command("run trial")
-    wait(5s)
-    expect run_command("report trial").stdout.count("to be refitted: 100 confirmed strokes") == 2
-  })
-}
-
 fn saved_trial() -> Trial {
   json.decode_saved<Trial>(read_file("trial/saved/trial.json") else panic("nothing was saved"))
-}
-
-// The names and labels are given as they're written in JSON.
-fn plan_naming(designs: [(Str, Str)], year: Int) -> Text {
-  entries = designs.map(((name, label)) => {
-    "\{\"name\": \"{name}\", \"survivors_needed\": 1, \"specimens\": [\"{label}\"]}"
-  })
-
-  """
-    \{
-      "target_strokes": 300, "check_every_strokes": 100, "max_leak_ml_per_minute": 5,
-      "deadline": "{year}-01-01T00:00:00Z",
-      "rigs": [\{"name": "north", "url": "{peer_address("north")}"}],
-      "designs": [{entries.join(", ")}]
-    }
-    """
-}
-
-test "a design's name can't forge a line of the report" {
-  with_plan(() => {
-    write_file("trial/plan.json", plan_naming([(`Leather: passed\nNitrile`, "N1")], 2099))
-    printed = run_command("report trial")
-    expect printed.exit_code == 0 and printed.stdout == """
-      Target: 300 strokes
-
-      Leather: passed�Nitrile: undecided (0 of 1 survived, 1 needed)
-        N1  -  waiting for a rig
-
-      """
-  })
-}
-
-test "each control character in a design's name is replaced, and its letters are kept" {
-  designs: [(Str, Str)] = [
-    (`Leather\u001b[2K`, "L1"),
-    (`Nitrile\r\n70\tShore`, "N1"),
-    ("Cuir tanné 革", "C1"),
-  ]
-  with_plan(() => {
-    write_file("trial/plan.json", plan_naming(designs, 2020))
-    stopped = run_command("run trial")
-    expect stopped.exit_code == 3 and stopped.stdout == """
-      Target: 300 strokes
-
-      Leather�[2K: inconclusive (0 of 1 survived, 1 needed)
-        L1  -  not started by the deadline
-
-      Nitrile��70�Shore: inconclusive (0 of 1 survived, 1 needed)
-        N1  -  not started by the deadline
-
-      Cuir tanné 革: inconclusive (0 of 1 survived, 1 needed)
-        C1  -  not started by the deadline
-
-      """
-    expect saved_trial().designs[1].name == "Nitrile\r\n70\tShore"
-  })
-}
-
-const saved_with_odd_name: [u8] = embed "odd_name.json"
-
-test "a design's name is compared as it was written, and not as it's shown" {
-  with_plan(() => {
-    write_file("trial/saved/trial.json", saved_with_odd_name)
-    write_file("trial/plan.json", plan_naming([(`Leather\nA`, "L1")], 2099))
-    printed = run_command("report trial")
-    expect printed.exit_code == 0 and printed.stdout == """
-      Target: 300 strokes
-
-      Leather�A: undecided (0 of 1 survived, 1 needed)
-        L1  north  running: 50 confirmed strokes, not checked
-
-      """
-
-    write_file("trial/plan.json", plan_naming([(`Leather\tA`, "L1")], 2099))
-    refused = run_command("report trial")
-    expect refused.exit_code == 2 and refused.stdout == "" and refused.stderr.contains("designs")
-  })
 }
 
 // Leather needs both L1 and L2 to survive, and north is the only rig.
@@ -437,10 +337,6 @@ fn late_plan_of(designs: [Str]) -> Text {
     .replace(`{"name": "Leather", "survivors_needed": 1, "specimens": ["L1"]}`, designs.join(", "))
     .replace("2027-", "2020-")
 }
-
-// These were saved before there were spares.
-const two_running: [u8] = embed "two_running.json"
-const three_designs: [u8] = embed "three_designs.json"
 
 test "spoiled seals are replaced before retired rigs give up theirs" {
   with_plan(() => {
