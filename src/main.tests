@@ -8,7 +8,7 @@ import server/scenarios {
   write_file,
 }
 import ./fixtures/fake_rigs { FakeRigs, FitOrder }
-import ./fixtures/older_layouts { three_designs, two_running }
+import ./fixtures/machine { wait_until_read }
 import ./fixtures/scripted_rig { have_read, north_at, reported_l1, start_with_l1_fitted }
 import ./protocol { Check, Order, Status }
 
@@ -149,285 +149,11 @@ fn start_with(planned: Str) -> scenarios.HostProcess {
   worker
 }
 
-fn wait_until_read(label: Str, strokes: u32) {
-  expect becomes_true(10m, () => {
-    Peers.last_read["north"].specimen == label and Peers.last_read["north"].strokes == strokes
-  })
-
-  wait(1s)
-}
-
-fn have_fault_cleared() {
-  Peers.break_down("north")
-  wait(10s)
-  Peers.repair("north")
-}
-
-test "a spare replaces a seal that's lost to a rig fault, and may be replaced in turn" {
-  with_plan(() => {
-    Peers.set_life("L2", 999)
-    Peers.set_life("S2", 70)
-    worker = start_with(plan_with(["S1", "S2", "S3"]))
-    wait_until_read("L1", 150)
-    have_fault_cleared()
-    wait_until_read("S1", 50)
-    have_fault_cleared()
-    expect worker.wait_for_exit(10m) == 0
-    expect worker.stdout() == """
-      Target: 300 strokes
-
-      Leather: failed (1 of 2 survived, 2 needed)
-        L1  north  stopped by a rig fault: 150 confirmed strokes, sound at 100
-        L2  north  survived 300 strokes
-        S1  north  stopped by a rig fault: 50 confirmed strokes, not checked (replaces L1)
-        S2  north  failed between 0 and 100 strokes (replaces S1)
-        S3  -      unused spare
-
-      """
-
-    log = worker.stderr()
-    expect log.count("replaces") == 2 and not log.contains("S3")
-    expect log.contains(" S1 replaces L1\n") and log.contains(" S2 replaces S1\n")
-  })
-}
-
-test "a spare replaces a seal that's lost to a miscount" {
-  with_plan(() => {
-    _ = start_with(plan_with(["S1"]))
-    wait_until_read("L1", 50)
-    Peers.miscount("north")
-    wait(10s)
-    expect run_command("report trial").stdout.contains("S1  -      waiting for a rig (replaces L1)")
-  })
-}
-
-test "one reading can lose a seal, replace it and ask for the spare to be fitted" {
-  with_plan(() => {
-    worker = start_with(one_seal_plan(["north"]).replace(`"L1"]`, `"L1"], "spares": ["S1"]`))
-    wait_until_read("L1", 50)
-    Peers.break_down("north")
-    Peers.repair("north")
-    wait(10s)
-    expect worker.stderr().lines().last_items(3).map(line => "{line.cut(' ').1 else line}") == [
-      "L1: stopped by a rig fault: 50 confirmed strokes, not checked",
-      "S1 replaces L1",
-      "S1: fit it in rig north",
-    ]
-  })
-}
-
-test "an empty place is filled by the first run that has a spare for it" {
-  with_plan(() => {
-    one_needed = plan_with([]).replace(`"survivors_needed": 2`, `"survivors_needed": 1`)
-    _ = start_with(one_needed)
-    wait_until_read("L1", 50)
-    have_fault_cleared()
-    power_loss()
-
-    write_file("trial/plan.json", one_needed.replace(`"spares": []`, `"spares": ["S1"]`))
-    expect run_command("report trial").stdout
-      .contains("S1  -      new spare, not ready until the next run")
-    finished = run_command("run trial")
-    expect finished.stderr.contains("S1 replaces L1")
-    expect finished.stdout.contains("S1  north  survived 300 strokes (replaces L1)")
-  })
-}
-
-test "whatever fails in the worker or its disk, a design isn't dropped before its spare is used" {
-  set_time_limit(120s)
-  with_plan(() => {
-    short_plan = plan_with(["S1", "S2"])
-      .replace(`2, "specimens": ["L1", "L2"]`, `1, "specimens": ["L1"]`)
-      .replace(`"target_strokes": 300`, `"target_strokes": 50`)
-    _ = start_with(short_plan)
-    wait_until_read("L1", 0)
-    power_loss()
-    have_fault_cleared()
-
-    _ = simulate(() => run_command("run trial"))
-    expect run_command("run trial").stdout == """
-      Target: 50 strokes
-
-      Leather: passed (1 of 1 survived, 1 needed)
-        L1  north  stopped by a rig fault: 0 confirmed strokes, not checked
-        S1  north  survived 50 strokes (replaces L1)
-        S2  -      unused spare
-
-      """
-  })
-}
-
-test "a spoiled seal frees its rig, and nothing more is read of it" {
-  with_plan(() => {
-    Peers.set_life("L2", 999)
-    first = start_with(plan_with(["S1", "S2", "S3"]))
-    wait_until_read("L1", 50)
-    first.signal(:int)
-    expect first.wait_for_exit(1s) == 130
-
-    Peers.show_leak_at("north", 100)
-    since = checkpoint()
-    second = start_with(plan_with(["S1", "S2", "S3"], ["L1"]))
-    expect Peers.last_read["north"].specimen == "L1" and Peers.last_read["north"].leak() == 50
-    expect since.outgoing_calls("").size == 2 and since.outgoing_calls("POST /fit").size == 1
-
-    expect second.wait_for_exit(10m) == 0
-    asked = since.outgoing_calls("POST /fit").map(call => json.decode<FitOrder>(call.body).specimen)
-    expect asked == ["L2", "S1"]
-    expect second.stdout() == """
-      Target: 300 strokes
-
-      Leather: passed (2 of 2 survived, 2 needed)
-        L1  north  spoiled: 50 confirmed strokes, not checked
-        L2  north  survived 300 strokes
-        S1  north  survived 300 strokes (replaces L1)
-        S2  -      unused spare
-        S3  -      unused spare
-
-      """
-  })
-}
-
-test "a report doesn't apply what's newly spoiled" {
-  with_plan(() => {
-    write_file("trial/plan.json", plan_with(["S1", "S2", "S3"], ["S1", "L2"]))
-    printed = run_command("report trial")
-    expect printed.exit_code == 0 and printed.stdout == """
-      Target: 300 strokes
-
-      Leather: undecided (0 of 2 survived, 2 needed)
-        L1  -  waiting for a rig
-        L2  -  waiting for a rig
-        S1  -  unused spare
-        S2  -  unused spare
-        S3  -  unused spare
-
-      """
-  })
-}
-
-test "a run spoils seals for good, even past the deadline, and skips a spoiled spare" {
-  with_plan(() => {
-    write_file("trial/plan.json", plan_with(["S1", "S2", "S3"], ["S1", "L2"], year: 2020))
-    stopped = run_command("run trial")
-    expect stopped.exit_code == 3 and stopped.stdout == """
-      Target: 300 strokes
-
-      Leather: inconclusive (0 of 2 survived, 2 needed)
-        L1  -  not started by the deadline
-        L2  -  spoiled
-        S1  -  spoiled
-        S2  -  not started by the deadline (replaces L2)
-        S3  -  unused spare
-
-      """
-    for line in ["L2: spoiled", "S1: spoiled", "S2 replaces L2"] {
-      expect stopped.stderr.count(line) == 1
-    }
-
-    write_file("trial/plan.json", plan_with(["S1", "S2", "S3"], ["S1", "S1"], year: 2020))
-    again = run_command("run trial")
-    expect again.stdout == stopped.stdout and again.stderr == ""
-  })
-}
-
 // The rigs are north and south, the deadline has passed, and each design is given in JSON.
 fn late_plan_of(designs: [Str]) -> Text {
   one_seal_plan(["north", "south"])
     .replace(`{"name": "Leather", "survivors_needed": 1, "specimens": ["L1"]}`, designs.join(", "))
     .replace("2027-", "2020-")
-}
-
-test "spoiled seals are replaced before retired rigs give up theirs" {
-  with_plan(() => {
-    planned = late_plan_of([
-      `{"name": "Leather", "survivors_needed": 2, "specimens": ["L1", "L2"], "spares": ["S1", "S2"], "spoiled": ["L2"]}`,
-    ])
-    write_file(
-      "trial/plan.json",
-      planned.replace(`"name": "north"`, `"name": "north", "is_retired": true`),
-    )
-    write_file("trial/saved/trial.json", two_running)
-    stopped = run_command("run trial")
-    expect stopped.exit_code == 3 and stopped.stderr.contains("S2 replaces L1")
-    expect stopped.stdout == """
-      Target: 300 strokes
-
-      Leather: inconclusive (0 of 2 survived, 2 needed)
-        L1  north  stopped by a rig fault: 50 confirmed strokes, not checked
-        L2  south  spoiled: 150 confirmed strokes, sound at 100
-        S1  -      not started by the deadline (replaces L2)
-        S2  -      not started by the deadline (replaces L1)
-
-      """
-  })
-}
-
-test "edits fill empty places in the report's order, and leave a leak and a verdict as they were" {
-  with_plan(() => {
-    planned = late_plan_of([
-      `{"name": "Leather", "survivors_needed": 1, "specimens": ["L1", "L2", "L3"], "spares": ["S1", "S2"], "spoiled": ["L1"]}`,
-      `{"name": "Nitrile", "survivors_needed": 2, "specimens": ["N1", "N2"], "spares": ["T1"], "spoiled": ["N2"]}`,
-      `{"name": "Rubber", "survivors_needed": 2, "specimens": ["R1", "R2"], "spares": ["U1"], "spoiled": ["R2", "R1"]}`,
-    ])
-    write_file("trial/plan.json", planned)
-    write_file("trial/saved/trial.json", three_designs)
-    stopped = run_command("run trial")
-    expect stopped.exit_code == 3 and stopped.stdout == """
-      Target: 300 strokes
-
-      Leather: inconclusive (0 of 3 survived, 1 needed)
-        L1  north  failed between 100 and 200 strokes
-        L2  south  stopped by a rig fault: 50 confirmed strokes, not checked
-        L3  -      not started by the deadline
-        S1  -      not started by the deadline (replaces L2)
-        S2  -      unused spare
-
-      Nitrile: inconclusive (0 of 2 survived, 2 needed)
-        N1  south  stopped by a rig fault: 150 confirmed strokes, sound at 100
-        N2  north  no longer needed: 50 confirmed strokes, not checked
-        T1  -      unused spare
-
-      Rubber: inconclusive (0 of 2 survived, 2 needed)
-        R1  -  spoiled
-        R2  -  spoiled
-        U1  -  not needed (replaces R1)
-
-      """
-
-    // Leather is undecided, and Nitrile was dropped before it had a spare.
-    for (from, to) in [(`["S1", "S2"]`, `["S1"]`), (`["T1"]`, "[]")] {
-      write_file("trial/plan.json", planned.replace(from, to))
-      refused = run_command("report trial")
-      expect refused.exit_code == 2 and refused.stdout == "" and refused.stderr.contains("spares")
-    }
-  })
-}
-
-test "two rigs that break down at once are each made good by a spare of their own" {
-  with_plan(() => {
-    write_file(
-      "trial/plan.json",
-      one_seal_plan(["north", "south"])
-        .replace(`1, "specimens": ["L1"]`, `2, "specimens": ["L1", "L2"], "spares": ["S1", "S2"]`),
-    )
-    worker = start_command("run trial")
-    wait(25s)
-
-    // This makes one rig's reading wait for the other's save.
-    set_disk_fault(:slow(100ms))
-    for name in ["north", "south"] {
-      Peers.break_down(name)
-      Peers.repair(name)
-    }
-
-    expect worker.wait_for_exit(10m) == 0 and worker.stdout().contains("passed (2 of 2 survived")
-    for lost in ["L1", "L2"] {
-      expect worker.stdout().count("survived 300 strokes (replaces {lost})") == 1
-    }
-
-    Peers.world.expect_truth_of(saved_trial())
-  })
 }
 
 // Gives the trial a plan with these terms, rigs and designs, and a saved state.
