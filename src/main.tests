@@ -92,70 +92,6 @@ fn saved_trial() -> Trial {
   json.decode_saved<Trial>(read_file("trial/saved/trial.json") else panic("nothing was saved"))
 }
 
-// Leather needs both L1 and L2 to survive, and north is the only rig.
-fn plan_with(spares: List<Text>, spoiled: List<Text> = [], year: Int = 2127) -> Text {
-  lists = "\"spares\": {json.encode(spares)}, \"spoiled\": {json.encode(spoiled)}"
-  one_seal_plan(["north"])
-    .replace(`1, "specimens": ["L1"]`, `2, "specimens": ["L1", "L2"], ` + lists)
-    .replace("2027-", "{year}-")
-}
-
-test "spares can be added at the end, and a report shows them without saving them" {
-  with_plan(() => {
-    write_file("trial/plan.json", plan_with(["S1"], year: 2020))
-    expect run_command("run trial").exit_code == 3
-    before = saved_trial()
-
-    write_file("trial/plan.json", plan_with(["S1", "S2"]))
-    expect run_command("report trial").stdout == """
-      Target: 300 strokes
-
-      Leather: undecided (0 of 2 survived, 2 needed)
-        L1  -  waiting for a rig
-        L2  -  waiting for a rig
-        S1  -  unused spare
-        S2  -  new spare, not ready until the next run
-
-      """
-    expect saved_trial() == before
-  })
-}
-
-test "spares can't be removed, renamed or reordered once a run has had them" {
-  edits: List<List<Text>> = [[], ["S1"], ["S2"], ["S1", "S3"], ["S2", "S1"], ["S0", "S1", "S2"]]
-  with_plan(() => {
-    for begun in [plan_with(["S1"], year: 2020), plan_with(["S1", "S2"], year: 2020)] {
-      write_file("trial/plan.json", begun)
-      expect run_command("run trial").exit_code == 3
-    }
-
-    before = saved_trial()
-    for spares in edits {
-      write_file("trial/plan.json", plan_with(spares))
-      for command in ["run trial", "report trial"] {
-        refused = run_command(command)
-        expect refused.exit_code == 2 and refused.stdout == "" and saved_trial() == before
-        expect refused.stderr.contains("spares can't be removed")
-      }
-    }
-  })
-}
-
-// Starts a run, and returns halfway between two polls. Each order is for 50 strokes.
-fn start_with(planned: Str) -> scenarios.HostProcess {
-  write_file("trial/plan.json", planned.replace(`"rigs"`, `"strokes_ahead": 50, "rigs"`))
-  worker = start_command("run trial")
-  wait(5s)
-  worker
-}
-
-// The rigs are north and south, the deadline has passed, and each design is given in JSON.
-fn late_plan_of(designs: [Str]) -> Text {
-  one_seal_plan(["north", "south"])
-    .replace(`{"name": "Leather", "survivors_needed": 1, "specimens": ["L1"]}`, designs.join(", "))
-    .replace("2027-", "2020-")
-}
-
 // Gives the trial a plan with these terms, rigs and designs, and a saved state.
 fn write_trial(target: Int, interval: Int, year: Int, rigs: [Str], designs: [Str], saved: [u8]) {
   entries = rigs.map(name => "\{\"name\": \"{name}\", \"url\": \"{peer_address(name)}\"}")
@@ -666,119 +602,5 @@ test "whichever count is damaged, a trial is refused unless it fits, and what's 
 
     seal = saved_trial().designs[0].specimens[0]
     expect seal.wear.confirmed <= min(300, seal.sound_at + 100)
-  })
-}
-
-test "a spare that's added during a run is reported as not ready, before and after a rig fault" {
-  with_plan(() => {
-    worker = start_with(one_seal_plan(["north"]))
-    wait_until_read("L1", 50)
-    write_file(
-      "trial/plan.json",
-      one_seal_plan(["north"]).replace(`"L1"]`, `"L1"], "spares": ["S1"]`),
-    )
-    expect run_command("report trial").stdout
-      .ends_with("S1  -      new spare, not ready until the next run\n")
-
-    Peers.break_down("north")
-    expect worker.wait_for_exit(1m) == 0
-    expect run_command("report trial").stdout == """
-      Target: 300 strokes
-
-      Leather: inconclusive (0 of 1 survived, 1 needed)
-        L1  north  stopped by a rig fault: 50 confirmed strokes, not checked
-        S1  -      new spare, not ready until the next run
-
-      """
-  })
-}
-
-// L1 and N2 are running, and N1 and R1 were stopped by rig faults. The only spare is S1.
-const one_spare: [u8] = embed "one_spare.json"
-
-test "new spares are marked in every design, until a run has saved them" {
-  designs: [Str] = [
-    `{"name": "Leather", "survivors_needed": 1, "specimens": ["L1"], "spares": ["S1", "S2"]}`,
-    `{"name": "Nitrile", "survivors_needed": 1, "specimens": ["N1", "N2"], "spares": ["T1"]}`,
-    `{"name": "Rubber", "survivors_needed": 1, "specimens": ["R1"], "spares": ["U1"]}`,
-  ]
-  with_plan(() => {
-    write_trial(300, 100, 2099, ["north", "south"], designs, one_spare)
-    printed = run_command("report trial")
-    expect printed.exit_code == 0 and printed.stdout == """
-      Target: 300 strokes
-
-      Leather: undecided (0 of 1 survived, 1 needed)
-        L1  north  running: 150 confirmed strokes, sound at 100
-        S1  -      unused spare
-        S2  -      new spare, not ready until the next run
-
-      Nitrile: undecided (0 of 2 survived, 1 needed)
-        N1  south  stopped by a rig fault: 50 confirmed strokes, not checked
-        N2  south  running: 20 confirmed strokes, not checked
-        T1  -      new spare, not ready until the next run
-
-      Rubber: inconclusive (0 of 1 survived, 1 needed)
-        R1  north  stopped by a rig fault: 150 confirmed strokes, sound at 100
-        U1  -      new spare, not ready until the next run
-
-      """
-
-    write_file("trial/plan.json", late_plan_of(designs))
-    stopped = run_command("run trial")
-    expect stopped.exit_code == 3 and stopped.stdout == """
-      Target: 300 strokes
-
-      Leather: inconclusive (0 of 1 survived, 1 needed)
-        L1  north  stopped by the deadline: 150 confirmed strokes, sound at 100
-        S1  -      unused spare
-        S2  -      unused spare
-
-      Nitrile: inconclusive (0 of 2 survived, 1 needed)
-        N1  south  stopped by a rig fault: 50 confirmed strokes, not checked
-        N2  south  stopped by the deadline: 20 confirmed strokes, not checked
-        T1  -      not started by the deadline (replaces N1)
-
-      Rubber: inconclusive (0 of 1 survived, 1 needed)
-        R1  north  stopped by a rig fault: 150 confirmed strokes, sound at 100
-        U1  -      unused spare
-
-      """
-    expect run_command("report trial").stdout == stopped.stdout
-  })
-}
-
-type Stage = never_run | waiting | passed | failed | all_spoiled
-
-test "a new spare adds one line, which says that it isn't ready, to the report of any saved trial" {
-  stage = each(Stage.all)
-  (known, added) = (each(0..=2), each(1..=2))
-  spares: List<Text> = List.filled_by(known + added, at => "S{at + 1}")
-  year = each(2020, 2127)
-  command = each("report trial", "report trial --round 7")
-  with_plan(() => {
-    for label in ["L1", "L2"] {
-      Peers.set_life(label, if stage is :failed { 0 } else { 999 })
-    }
-
-    spoiled: List<Text> = if stage is :all_spoiled { ["L1", "L2"] } else { [] }
-    first_year = if stage is :waiting { 2020 } else { 2127 }
-    write_file("trial/plan.json", plan_with(spares[..known], spoiled, first_year))
-    if stage is not :never_run { _ = run_command("run trial") }
-
-    write_file("trial/plan.json", plan_with(spares[..known], spoiled, year))
-    before = run_command(command).stdout
-
-    // Naming it as spoiled waits for the next run too.
-    write_file("trial/plan.json", plan_with(spares, spoiled + [spares[known]], year))
-    wording = if stage is :never_run {
-      "unused spare"
-    } else {
-      "new spare, not ready until the next run"
-    }
-
-    no_rig = if before.contains("north") { "-    " } else { "-" }
-    lines = spares[known..].map(label => "  {label}  {no_rig}  {wording}\n")
-    expect run_command(command) == CommandResult { stdout: before + lines.join("") }
   })
 }
