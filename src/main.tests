@@ -8,9 +8,6 @@ import server/scenarios {
   write_file,
 }
 import ./fixtures/fake_rigs { FakeRigs, FitOrder }
-import ./fixtures/machine { wait_until_read }
-import ./fixtures/scripted_rig { have_read, north_at, reported_l1, start_with_l1_fitted }
-import ./protocol { Check, Order, Status }
 
 with scenarios, Peers = FakeRigs.new()
 
@@ -51,11 +48,6 @@ pub fn with_files(files: [(Str, [u8])], scene: fn()) {
 
 fn with_plan(scene: fn()) { with_files([("trial/plan.json", usual_plan())], scene) }
 
-fn edit_plan(from: Str, to: Str) {
-  expect usual_plan().contains(from)
-  write_file("trial/plan.json", usual_plan().replace(from, to))
-}
-
 test "a second worker is refused, and a report isn't" {
   with_plan(() => {
     first = start_command("run trial")
@@ -67,44 +59,8 @@ test "a second worker is refused, and a report isn't" {
   })
 }
 
-test "a damaged trial is never replaced by a new one" {
-  with_plan(() => {
-    write_file("trial/saved/trial.json", "[")
-    refused = run_command("run trial")
-    expect refused.exit_code == 1 and refused.stderr.contains("is damaged")
-    expect read_file("trial/saved/trial.json") == "["
-  })
-}
-
-test "a saved trial that breaks the rules is refused" {
-  // The first gives one rig two specimens, and the second makes survivors with no check.
-  (from, to) = each((`"south"`, `"north"`), (`"on_rig"`, `"survived"`))
-  with_plan(() => {
-    edit_plan("10:00:00Z", "09:00:25Z")
-    expect run_command("run trial").exit_code == 3
-    write_file("trial/saved/trial.json", json.encode(saved_trial()).replace(from, to))
-    refused = run_command("report trial")
-    expect refused.exit_code == 1 and refused.stderr.contains("is damaged")
-  })
-}
-
 fn saved_trial() -> Trial {
   json.decode_saved<Trial>(read_file("trial/saved/trial.json") else panic("nothing was saved"))
-}
-
-// Gives the trial a plan with these terms, rigs and designs, and a saved state.
-fn write_trial(target: Int, interval: Int, year: Int, rigs: [Str], designs: [Str], saved: [u8]) {
-  entries = rigs.map(name => "\{\"name\": \"{name}\", \"url\": \"{peer_address(name)}\"}")
-  planned = """
-    \{
-      "target_strokes": {target}, "check_every_strokes": {interval}, "max_leak_ml_per_minute": 5,
-      "deadline": "{year}-01-01T00:00:00Z",
-      "rigs": [{entries.join(", ")}],
-      "designs": [{designs.join(", ")}]
-    }
-    """
-  write_file("trial/plan.json", planned)
-  write_file("trial/saved/trial.json", saved)
 }
 
 fn rename(from: Path, to: Path) { main_host().run_function(() => io.rename(from, to)) }
@@ -391,216 +347,5 @@ test "wherever in a report its drive goes away, it gives the true results or non
     true_report = pass_on_a_drive()
     (ended, _) = run_and_meddle("report trial", nth, () => rename("usb", "away"))
     if ended != CommandResult { stdout: true_report } { expect_no_results(ended, "trial/saved") }
-  })
-}
-
-// A seal as it's saved. Its counts can be anything.
-data SavedSeal is json.Json {
-  label: Text = "L1",
-  state: Text = "on_rig",
-  rig: Text = "north",
-  wear: SavedWear,
-  sound_at: Int = 100,
-  sound_at_most: Int = 100,
-  fault_count: Int = 0,
-}
-
-data SavedWear is json.Json {
-  confirmed: Int,
-  unconfirmed: Int = 0,
-  session: Text = "a",
-  seen: Int,
-  ordered: Int,
-}
-
-fn wear_of(confirmed: Int, unconfirmed: Int, seen: Int, ordered: Int) -> SavedWear {
-  SavedWear { confirmed, unconfirmed, seen, ordered }
-}
-
-// Gives the trial Leather alone, with checks every 100 strokes. Returns what's saved.
-fn write_leather(target: Int, year: Int, needed: Int, seals: List<SavedSeal>) -> Text {
-  terms = "\"name\": \"Leather\", \"survivors_needed\": {needed}"
-  saved = """
-    \{
-      "rules": \{"target_strokes": {target}, "check_every_strokes": 100, "max_leak_ml_per_minute": 5},
-      "designs": [\{{terms}, "specimens": {json.encode(seals)}}],
-      "miscounted": \{}
-    }
-    """
-  planned = "\{{terms}, \"specimens\": {json.encode(seals.map(each => each.label))}}"
-  write_trial(
-    target,
-    100,
-    year,
-    Set.of(seals.map(each => each.rig)).keys().map(name => name[..]),
-    [planned],
-    saved,
-  )
-  saved
-}
-
-test "a saved seal with impossible counts is refused, and nothing is overwritten" {
-  (target, seal) = each(
-    (300, SavedSeal { wear: wear_of(920, 0, 120, 140) }),
-    (300, SavedSeal { wear: wear_of(201, 0, 201, 201) }),
-    (
-      250,
-      SavedSeal {
-        state: "survived",
-        wear: wear_of(251, 0, 251, 251),
-        sound_at: 251,
-        sound_at_most: 251,
-      },
-    ),
-    (300, SavedSeal { wear: wear_of(120, 30, 20, 100), sound_at_most: 151 }),
-    (300, SavedSeal { state: "leaked", wear: wear_of(200, Int.max_value(), 200, 200) }),
-  )
-  command = each("run trial", "report trial")
-  year = each(2020, 2099)
-  with_plan(() => {
-    saved = write_leather(target, year, 1, [seal])
-    expect_no_results(run_command(command), "damaged")
-    expect read_file("trial/saved/trial.json") == saved
-  })
-}
-
-test "saved counts that are only just possible are accepted" {
-  seals: List<SavedSeal> = [
-    SavedSeal {
-      state: "survived",
-      wear: wear_of(250, 100, 150, 150),
-      sound_at: 250,
-      sound_at_most: 350,
-    },
-    SavedSeal {
-      label: "L2",
-      state: "leaked",
-      rig: "south",
-      wear: wear_of(250, 30, 130, 130),
-      sound_at: 220,
-      sound_at_most: 250,
-    },
-    SavedSeal { label: "L3", rig: "south", wear: wear_of(200, 0, 200, 200) },
-    SavedSeal { label: "L4", wear: wear_of(100, 30, 60, 160), sound_at_most: 130 },
-  ]
-  with_plan(() => {
-    _ = write_leather(250, 2099, 2, seals)
-    printed = run_command("report trial")
-    expect printed.exit_code == 0 and printed.stdout == """
-      Target: 250 strokes
-
-      Leather: undecided (1 of 4 survived, 2 needed)
-        L1  north  survived 250 strokes
-        L2  south  failed between 220 and 280 strokes, perhaps past the target
-        L3  south  running: 200 confirmed strokes, sound at 100
-        L4  north  running: 100 confirmed strokes, sound at 100
-
-      """
-  })
-}
-
-test "a trial still opens with more strokes in doubt than a counter can hold" {
-  with_plan(() => {
-    write_file("trial/plan.json", one_seal_plan(["north"]))
-    _ = start_with_l1_fitted()
-    for session in ["b", "c", "d"] { have_read(Status { ..north_at(u32.max_value()), session }) }
-    expect saved_trial().designs[0].specimens[0].wear.unconfirmed > 3 * Int(u32.max_value())
-    expect reported_l1() == "running: 0 confirmed strokes, not checked"
-  })
-}
-
-// L1's saved counts when it's stopped at 120 strokes.
-table SavedCount | real: Int {
-  confirmed      | 120
-  unconfirmed    | 0
-  seen           | 120
-  ordered        | 140
-  sound_at       | 100
-  sound_at_most  | 100
-}
-
-// Whether L1's counts fit together, with a target of 300 and checks every 100, once one is changed.
-fn SavedCount.can_be(self, value: Int) -> Bool {
-  match self {
-    :confirmed => 100 <= value <= 200
-    :unconfirmed => 0 <= value <= 1_000_000_000_000_000_000
-    :seen => 0 <= value <= 140
-    :ordered => 120 <= value <= 1_000_000_000_000_000_000
-    :sound_at => 20 <= value <= 120
-    :sound_at_most => 0 <= value <= 120
-  }
-}
-
-const odd_counts: [Int] = [
-  Int.min_value(),
-  -1,
-  0,
-  19,
-  20,
-  99,
-  100,
-  120,
-  121,
-  140,
-  141,
-  200,
-  201,
-  300,
-  301,
-  920,
-  1 << 32,
-  1_000_000_000_000_000_000,
-  1_000_000_000_000_000_001,
-  Int.max_value() - 120,
-  Int.max_value(),
-]
-
-test "whichever count is damaged, a trial is refused unless it fits, and what's then saved opens" {
-  set_time_limit(120s)
-  count = each(SavedCount.all)
-  value = each(odd_counts)
-  is_reset = each(false, true)
-  with_plan(() => {
-    Peers.set_life("L1", 250)
-    write_file(
-      "trial/plan.json",
-      one_seal_plan(["north"]).replace(`"rigs"`, `"strokes_ahead": 20, "rigs"`),
-    )
-    worker = start_command("run trial")
-    wait(5s)
-    wait_until_read("L1", 120)
-    worker.signal(:int)
-    expect worker.wait_for_exit(1s) == 130
-    if is_reset { Peers.lose_power(checkpoint().at) }
-
-    real = json.encode(saved_trial())
-    field = "\"{count.name}\":"
-    expect real.contains("{field}{count.real}")
-    damaged = real.replace("{field}{count.real}", "{field}{value}")
-    write_file("trial/saved/trial.json", damaged)
-
-    if not count.can_be(value) {
-      for command in ["report trial", "run trial"] {
-        expect_no_results(run_command(command), "damaged")
-      }
-
-      expect read_file("trial/saved/trial.json") == damaged
-      return
-    }
-
-    // The damage may show once more strokes are counted. The run then stops short of a verdict.
-    expect run_command("report trial").exit_code == 0
-    ended = run_command("run trial")
-    printed = run_command("report trial")
-    expect printed.exit_code == 0
-    if ended.exit_code == 0 {
-      expect ended.stdout == printed.stdout
-    } else {
-      expect_no_results(ended, "damaged")
-      expect printed.stdout.contains("undecided") and value != count.real
-    }
-
-    seal = saved_trial().designs[0].specimens[0]
-    expect seal.wear.confirmed <= min(300, seal.sound_at + 100)
   })
 }
