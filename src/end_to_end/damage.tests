@@ -48,12 +48,7 @@ test "a saved seal with impossible counts is refused, and nothing is overwritten
     (300, SavedSeal { ..checked_once(wear_of(200, Int.max_value(), 200, 200)), state: "leaked" }),
   )
   command = each("run trial", "report trial")
-  planned = TestPlan {
-    ..one_seal_plan(["north"]),
-    target_strokes,
-    deadline: each(long_past, far_off),
-  }
-
+  planned = one_seal_plan(["north"], target_strokes, each(long_past, far_off))
   with_plan(planned, () => {
     saved = write_saved(planned, [seal])
     expect_refusal(run_command(command), 1, "damaged")

@@ -178,7 +178,7 @@ test "--round is refused unless it's given to `report`, with a whole number in r
     "run trial --round 1000",
     "run trial --round=1",
   )
-  with_plan(TestPlan { ..one_seal_plan(["north"]), deadline: long_past }, () => {
+  with_plan(one_seal_plan(["north"], deadline: long_past), () => {
     expect_refusal(run_command(command), 2, "--round")
     expect read_file(saved_file) is none
   })
