@@ -1,4 +1,5 @@
-import ./protocol { Check, Status }
+import ./fixtures/statuses { holding }
+import ./protocol { Status }
 
 const one_check = Rules { target_strokes: 10, check_every_strokes: 10, max_leak_ml_per_minute: 0 }
 
@@ -9,27 +10,19 @@ fn specimen_that(fate: Fate) -> Specimen {
   if fate is :waits { return seal }
 
   seal.assign("north")
-  var status = Status {
-    rig: "north",
-    session: "a",
-    strokes: 0,
-    is_pumping: false,
-    specimen: "A1",
-    fault_count: 0,
-  }
+  var status = holding("north", "A1", 0)
 
   if fate is :leaks_perhaps_late {
     seal.observe(Status { ..status, session: "earlier" }, one_check)
     _ = seal.order_strokes(one_check, 10)
-    status.check = Check { strokes: 0, leak_ml_per_minute: 0 }  // It passes its extra check.
+    status = holding("north", "A1", 0, leak: 0)  // It passes its extra check.
   }
 
   seal.observe(status, one_check)
   _ = seal.order_strokes(one_check, 10)
   if fate is :runs { return seal }
 
-  status.strokes = 10
-  status.check = Check { strokes: 10, leak_ml_per_minute: if fate is :survives { 0 } else { 1 } }
+  status = holding("north", "A1", 10, leak: if fate is :survives { 0 } else { 1 })
   if fate is :loses_its_rig { status.fault = "jammed" }
   seal.observe(status, one_check)
   seal

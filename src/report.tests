@@ -1,4 +1,5 @@
-import ./fixtures/lab { Lab }
+import ./fixtures/lab { Lab, RigName }
+import ./fixtures/statuses { empty }
 import ./protocol { Status }
 
 // A trial on the rigs north and south, and all of its news.
@@ -15,11 +16,10 @@ fn Story.new(lives: [(Str, Int)], survivors_needed: design.Needed) -> Story {
 
 fn Story.play(edit self, rounds: Int) {
   for _ in 0..rounds {
-    for rig in ["north", "south"] {
+    for rig in RigName.all {
       before = copy @results
-      status = @rigs.status(rig)
-      @last_read[rig] = status
-      _ = @rigs.obey(rig, status.session, @results.step(status, 500))
+      status = @rigs.serve(rig.name, edit @results, 500)
+      @last_read[rig.name] = status
       @log.append(news(before, @results))
     }
 
@@ -108,7 +108,6 @@ test "a power cut straight after a check doesn't hide a leak that came before th
     """
 }
 
-type RigName = north | south
 type Mishap = nothing | taken_out | swapped | power_cut | breakdown
 
 fn Story.suffer(edit self, rig: RigName, mishap: Mishap) {
@@ -167,7 +166,7 @@ fn report_of(designs: [(Text, List<Text>)], rig: Str) -> Text {
     specimens: labels.map(label => Specimen.new(label)),
   }))
 
-  _ = results.step(Lab.new([rig], []).status(rig), 100)
+  _ = results.step(empty(rig), 100)
   text(results, false)
 }
 

@@ -1,3 +1,4 @@
+import ./fixtures/statuses { holding }
 import ./protocol { Check }
 
 const short_trial = Rules {
@@ -7,16 +8,7 @@ const short_trial = Rules {
 }
 
 fn at(session: Str, strokes: u32, leak: u32? = none) -> Status {
-  check = leak.map(amount => Check { strokes, leak_ml_per_minute: amount })
-  Status {
-    rig: "north",
-    session,
-    strokes,
-    is_pumping: false,
-    specimen: "A1",
-    check,
-    fault_count: 0,
-  }
+  Status { ..holding("north", "A1", strokes, leak), session }
 }
 
 // Returns a specimen that has been sent all the strokes that it may have after each status.

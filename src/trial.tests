@@ -1,5 +1,5 @@
-import ./fixtures/lab { Lab }
-import ./protocol { Check }
+import ./fixtures/lab { Lab, RigName }
+import ./fixtures/statuses { empty, holding }
 
 const one_check = Rules { target_strokes: 10, check_every_strokes: 10, max_leak_ml_per_minute: 5 }
 
@@ -12,20 +12,11 @@ fn trial_of(names: [Str], survivors_needed: design.Needed) -> Trial {
   }))
 }
 
-fn empty(rig: Str) -> Status {
-  Status { rig, session: "empty", strokes: 0, is_pumping: false, fault_count: 0 }
-}
-
-fn holding(rig: Str, label: Str, strokes: u32) -> Status {
-  Status { rig, session: label, strokes, is_pumping: false, specimen: label, fault_count: 0 }
-}
-
 // Pumps an assigned specimen to its check, and returns the rig's next order.
 fn Trial.finish(edit self, rig: Str, label: Str, leak: u32) -> Order {
   expect @step(holding(rig, label, 0), 100) == :pump(10)
   expect @step(holding(rig, label, 10), 100) == :check
-  check = Check { strokes: 10, leak_ml_per_minute: leak }
-  @step(Status { ..holding(rig, label, 10), check }, 100)
+  @step(holding(rig, label, 10, leak), 100)
 }
 
 test "every rig gets one specimen of each design" {
@@ -94,7 +85,6 @@ test "retiring a rig stops its own specimen, and sends back one that wasn't fitt
   expect trial.busy_rigs() == ["east"]
 }
 
-type RigName = north | south
 type Life = Int where 0 <= it <= 16
 type JobTime = Int where 0 <= it <= 8
 type FewStrokes = Int where 1 <= it <= 6
@@ -109,10 +99,7 @@ type Event =
   | unseen_breakdown(RigName)  // it's repaired before the rig is next read
 
 fn serve_both(edit trial: Trial, edit rigs: Lab) {
-  for rig in RigName.all {
-    status = rigs.status(rig.name)
-    _ = rigs.obey(rig.name, status.session, trial.step(status, 3))
-  }
+  for rig in RigName.all { _ = rigs.serve(rig.name, edit trial, 3) }
 }
 
 // Serves the rigs, and lets a stroke's time pass, until `is_done`.
@@ -192,8 +179,7 @@ test "wherever the power is cut, a seal that already leaks is never sent past th
       var rigs = Lab.new(["north"], [("A1", life)])
       for time in 0..40 {
         before = allowed_for(trial.designs[0].specimens[0])
-        status = rigs.status("north")
-        _ = rigs.obey("north", status.session, trial.step(status, 3))
+        _ = rigs.serve("north", edit trial, 3)
         if before <= 10 < allowed_for(trial.designs[0].specimens[0]) {
           expect rigs.seals["A1"].strokes <= life
         }

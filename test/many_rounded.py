@@ -7,7 +7,8 @@ import re
 import subprocess
 from pathlib import Path
 
-PROGRAM, PORT = os.environ["PROGRAM"], os.environ["PORT"]
+from helpers import LONG_PAST, PROGRAM, design, rig, write_plan
+
 LARGEST = 4_294_967_295
 RULES = {"target_strokes": LARGEST, "check_every_strokes": LARGEST, "max_leak_ml_per_minute": 5}
 rng = random.Random(1)
@@ -35,16 +36,12 @@ def counts(seal, step):
 
 
 seals = [new_seal(n) for n in range(100_000)]
-design = {"name": "Leather", "survivors_needed": 1}
-saved = json.dumps({"rules": RULES, "designs": [{**design, "specimens": seals}], "miscounted": {}})
+saved = json.dumps({"rules": RULES, "designs": [design("Leather", 1, seals)], "miscounted": {}})
 
-os.makedirs("trial/saved")
+leather = design("Leather", 1, [seal["label"] for seal in seals])
+write_plan("trial", [rig("north")], [leather], deadline=LONG_PAST, **RULES)
+os.mkdir("trial/saved")
 Path("trial/saved/trial.json").write_text(saved)
-Path("trial/plan.json").write_text(json.dumps({
-    **RULES, "deadline": "2020-01-01T00:00:00Z",
-    "rigs": [{"name": "north", "url": f"http://127.0.0.1:{PORT}"}],
-    "designs": [{**design, "specimens": [seal["label"] for seal in seals]}],
-}))
 
 for step in [1, 10, 999, LARGEST]:
     command = [PROGRAM, "report", "trial", "--round", str(step)]

@@ -1,57 +1,25 @@
 #!/usr/bin/env python3
 """Moves, copies and unlocks a running trial's folders on a real disk, whose locks and links a fake
 can only imitate."""
-import json
 import os
 import subprocess
 import threading
 import time
-from http.server import BaseHTTPRequestHandler, ThreadingHTTPServer
 from pathlib import Path
 
-PROGRAM, PORT = os.environ["PROGRAM"], int(os.environ["PORT"])
+from helpers import PROGRAM, InstantRig, design, rig, serve, write_plan
+
 rigs = {}
 may_check = threading.Event()  # Until this is set, a trial stays at its first check.
-
-
-class Handler(BaseHTTPRequestHandler):
-    def do_POST(self):
-        order = json.loads(self.rfile.read(int(self.headers.get("content-length", 0))) or "{}")
-        _, name, verb = self.path.split("/")
-        status = rigs[name]
-        if verb == "fit":
-            status.update(session="fitted", specimen=order["specimen"])
-        elif verb == "pump":
-            status.update(strokes=order["stop_at"])
-        elif verb == "check" and may_check.is_set():
-            leak = 50 if name == "south" else 0
-            status.update(check={"strokes": status["strokes"], "leak_ml_per_minute": leak})
-        self.do_GET()
-
-    def do_GET(self):
-        reply = json.dumps(rigs[self.path.split("/")[1]]).encode()
-        self.send_response(200)
-        self.send_header("content-length", str(len(reply)))
-        self.end_headers()
-        self.wfile.write(reply)
-
-    def log_message(self, *_):
-        pass
 
 
 def shell(line):
     subprocess.run(line, shell=True, check=True)
 
 
-def new_trial(folder, rig):
-    rigs[rig] = {"rig": rig, "session": "empty", "strokes": 0, "is_pumping": False, "fault_count": 0}
-    os.mkdir(folder)
-    Path(folder, "plan.json").write_text(json.dumps({
-        "target_strokes": 300, "check_every_strokes": 100, "max_leak_ml_per_minute": 5,
-        "deadline": "2999-01-01T00:00:00Z", "poll_seconds": 0.02,
-        "rigs": [{"name": rig, "url": f"http://127.0.0.1:{PORT}/{rig}"}],
-        "designs": [{"name": "Leather", "survivors_needed": 1, "specimens": ["L1"]}],
-    }))
+def new_trial(folder, name, leak=0):
+    rigs[f"/{name}"] = InstantRig(name, leak, may_check.is_set)
+    write_plan(folder, [rig(name)], [design("Leather", 1, ["L1"])], poll_seconds=0.02)
 
 
 def start(command, folder):
@@ -82,7 +50,7 @@ def expect_refusal(process, message):
 
 def leave_another_trial_alone(path, move, b_is_then):
     new_trial("a", "north")
-    new_trial("b", "south")
+    new_trial("b", "south", leak=50)
     os.symlink("a", "current")
     expect_verdict(start("run", "b"), "failed")
     results_of_b = Path("b/saved/trial.json").read_text()
@@ -124,7 +92,7 @@ def give_no_report_while_the_drive_is_away():
 
 
 started = []
-threading.Thread(target=ThreadingHTTPServer(("127.0.0.1", PORT), Handler).serve_forever, daemon=True).start()
+serve(rigs)
 try:
     leave_another_trial_alone("current", "ln -sfn b current", b_is_then="b")
     leave_another_trial_alone("a", "mv a old; mv b a", b_is_then="a")

@@ -9,25 +9,21 @@ import sys
 import time
 import urllib.request
 
-PROGRAM, PORT = os.environ["PROGRAM"], os.environ["PORT"]
+from helpers import PORT, PROGRAM, URL, design, rig, write_plan
+
 RIGS = os.path.join(os.path.dirname(os.path.abspath(__file__)), "..", "demo", "rigs.py")
 TARGET = 3000
 # The demo's L seals all fail before the target, and its N seals all outlast it.
 VERDICTS = {f"{kind}{n}": verdict for kind, verdict in [("L", "failed"), ("N", "passed")] for n in range(5)}
 
-os.mkdir("trial")
-with open("trial/plan.json", "w") as file:
-    json.dump({
-        "target_strokes": TARGET, "check_every_strokes": 1000, "max_leak_ml_per_minute": 5,
-        "deadline": "2999-01-01T00:00:00Z", "poll_seconds": 0.05, "strokes_ahead": 500,
-        "rigs": [{"name": f"r{n}", "url": f"http://127.0.0.1:{PORT}/r{n}"} for n in range(12)],
-        "designs": [
-            {"name": name, "survivors_needed": 6, "specimens": [f"{name}-{n}" for n in range(12)]}
-            for name in VERDICTS
-        ],
-    }, file)
+write_plan(
+    "trial",
+    [rig(f"r{n}") for n in range(12)],
+    [design(name, 6, [f"{name}-{n}" for n in range(12)]) for name in VERDICTS],
+    target_strokes=TARGET, check_every_strokes=1000, poll_seconds=0.05, strokes_ahead=500,
+)
 
-rigs = subprocess.Popen([sys.executable, RIGS, PORT])
+rigs = subprocess.Popen([sys.executable, RIGS, str(PORT)])
 try:
     for _ in range(3):
         worker = subprocess.Popen([PROGRAM, "run", "trial"], stderr=subprocess.DEVNULL)
@@ -37,7 +33,7 @@ try:
     run = subprocess.run([PROGRAM, "run", "trial"], capture_output=True, text=True, timeout=240)
     assert run.returncode == 0, run.stderr
     direct = urllib.request.build_opener(urllib.request.ProxyHandler({}))
-    seals = json.load(direct.open(f"http://127.0.0.1:{PORT}/truth"))
+    seals = json.load(direct.open(f"{URL}/truth"))
 finally:
     rigs.kill()
     rigs.wait()

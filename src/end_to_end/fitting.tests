@@ -8,7 +8,7 @@ import ../fixtures/fake_rigs { FakeRigs, FitOrder }
 import ../fixtures/machine { with_plan, write_plan }
 import ../fixtures/plans { one_seal_plan, usual_plan }
 import ../fixtures/scripted_rig { have_read, north_at, reported_l1, start_with_l1_fitted }
-import ../protocol { Check, Status }
+import ../protocol { Status }
 
 with scenarios, Peers = FakeRigs.new()
 
@@ -90,7 +90,7 @@ test "a specimen that has been taken out isn't reported as running" {
 // L1 passes its check at 100, is read at 150, and is then taken out.
 fn start_and_take_out_l1() -> HostProcess {
   worker = start_with_l1_fitted()
-  have_read(Status { ..north_at(100), check: Check { strokes: 100, leak_ml_per_minute: 0 } })
+  have_read(north_at(100, leak: 0))
   have_read(north_at(150))
   have_read(Status { ..north_at(150), specimen: none })
   expect reported_l1() == "to be refitted: 150 confirmed strokes, sound at 100"
