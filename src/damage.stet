@@ -44,23 +44,25 @@ pub fn find(results: Trial) -> (Text, Damage)? {
   none
 }
 
-// The seal's counts would still be possible once its rig had carried out its highest order.
-pub spec fn cannot_arise(seal: Specimen, rules: Rules) -> Bool {
+// The seal's counts are ones that the program itself may make. They're possible now, and will still
+// be once its rig has carried out its highest order.
+pub spec fn counts_can_arise(seal: Specimen, rules: Rules) -> Bool {
   furthest = seal.wear.confirmed + seal.wear.ordered - seal.wear.seen
   furthest <= rules.target_strokes
     and furthest <= seal.sound_at + rules.check_every_strokes
     and 0 <= seal.sound_at_most <= seal.wear.confirmed + seal.wear.unconfirmed
 }
 
-pub spec fn cannot_arise_in(designs: [Design], rules: Rules) -> Bool {
+pub spec fn all_counts_can_arise(designs: [Design], rules: Rules) -> Bool {
   every tried in designs {
-    every seal in tried.specimens { cannot_arise(seal, rules) }
+    every seal in tried.specimens { counts_can_arise(seal, rules) }
   }
 }
 
-// A new trial is such a trial, and each of Trial's methods claims to keep it so. So the program's
-// own counts are never taken for damage, short of `max_count` strokes in doubt.
+// `Trial.new` claims that all its counts can arise, and each method that changes a trial claims to
+// keep that true. So the program's own counts are never taken for damage, short of `max_count`
+// strokes in doubt.
 pub proof fn real_counts_are_accepted(seal: Specimen, rules: Rules) {
-  require cannot_arise(seal, rules) and seal.wear.unconfirmed <= max_count
+  require counts_can_arise(seal, rules) and seal.wear.unconfirmed <= max_count
   claim in_seal(seal, rules) is none
 }

@@ -5,6 +5,9 @@
 import ./protocol { Status }
 import ./specimen { Rules, Specimen, Strokes }
 
+// A status that showed it has been taken in, which gave it that status's session.
+pub spec fn was_seen_fitted(seal: Specimen) -> Bool { seal.wear.session is not none }
+
 // The rig reports a fault, or has had one since this specimen was seen fitted.
 spec fn shows_fault(status: Status, seal: Specimen) -> Bool {
   status.fault is not none or (seal.fault_count else status.fault_count) != status.fault_count
@@ -67,10 +70,10 @@ pub spec fn stops_only_for_a_fault(was: Specimen, now: Specimen, status: Status)
     return now.state is :on_rig | :survived | :leaked and now.rig == was.rig
   }
 
-  if was.wear.session is none {
-    now.state is :waiting
-  } else {
+  if was_seen_fitted(was) {
     now.state is :rig_fault and now.rig == was.rig
+  } else {
+    now.state is :waiting
   }
 }
 
@@ -86,7 +89,7 @@ pub spec fn notes_faults(was: Specimen, now: Specimen, status: Status) -> Bool {
 // A specimen that has been seen fitted, and that goes on, is marked as taken out exactly when this
 // status doesn't show it.
 pub spec fn notes_removal(now: Specimen, status: Status) -> Bool {
-  if now.state is not :on_rig or now.wear.session is none { return true }
+  if now.state is not :on_rig or not was_seen_fitted(now) { return true }
   now.is_taken_out == (status.specimen != now.label)
 }
 

@@ -38,7 +38,7 @@ pub spec fn is_spoiling(was: Specimen, now: Specimen) -> Bool {
     and has_same_record(was, now)
     and now.replaces == was.replaces
     and (was.has_place or not now.has_place)
-    and now.rig == if was.wear.session is none { none } else { was.rig }
+    and now.rig == if evidence.was_seen_fitted(was) { was.rig } else { none }
 }
 
 // A lost seal has given up its place, or an unused spare has taken one.

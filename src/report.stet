@@ -31,28 +31,21 @@ fn outcome(seal: Specimen, rules: Rules, reason: Reason, step: Step) -> Text {
       "failed between {figure(low)} and {figure(high)} strokes{doubt}"
     }
     :rig_fault => "stopped by a rig fault: {progress(seal, step)}"
-    :spoiled => if seal.wear.session is none {
-      "spoiled"
-    } else {
-      "spoiled: {progress(seal, step)}"
-    }
+    :spoiled if seal.was_seen_fitted() => "spoiled: {progress(seal, step)}"
+    :spoiled => "spoiled"
     :unused => "unused spare"
     :waiting | :on_rig => unfinished_outcome(seal, reason, step)
   }
 }
 
 fn unfinished_outcome(seal: Specimen, reason: Reason, step: Step) -> Text {
-  was_fitted = seal.wear.session is not none
   match reason {
     :in_progress if seal.is_taken_out => "to be refitted: {progress(seal, step)}"
-    :in_progress if was_fitted => "running: {progress(seal, step)}"
+    :in_progress if seal.was_seen_fitted() => "running: {progress(seal, step)}"
     :in_progress => if seal.state is :waiting { "waiting for a rig" } else { "to be fitted" }
-    :not_needed => if was_fitted {
-      "no longer needed: {progress(seal, step)}"
-    } else {
-      "not needed"
-    }
-    :deadline if was_fitted => "stopped by the deadline: {progress(seal, step)}"
+    :not_needed if seal.was_seen_fitted() => "no longer needed: {progress(seal, step)}"
+    :not_needed => "not needed"
+    :deadline if seal.was_seen_fitted() => "stopped by the deadline: {progress(seal, step)}"
     :deadline => "not started by the deadline"
   }
 }
@@ -140,7 +133,7 @@ pub fn news(before: Trial, after: Trial) -> List<Text> {
 fn change_in(was: Specimen, seal: Specimen, rules: Rules) -> Text? {
   if seal.state != was.state { return outcome(seal, rules, :in_progress, rounding.exact) }
   if seal.sound_at != was.sound_at { return "sound at {seal.sound_at.with_commas()} strokes" }
-  if was.wear.session is none or seal.wear.session == was.wear.session { return none }
+  if not was.was_seen_fitted() or seal.wear.session == was.wear.session { return none }
 
   lost = seal.wear.unconfirmed - was.wear.unconfirmed
   "the counter was reset, so up to {lost.with_commas()} strokes aren't counted"

@@ -33,6 +33,8 @@ pub type Specimen {
   pub readonly has_place: Bool = true,
   pub readonly replaces: Text? = none,  // the label of the seal whose place it took
 }
+  // These are part of the saved layout, and a refusal names the fields that they read. So they
+  // spell out "seen fitted" as having a session.
   claim 0 <= @sound_at <= @wear.confirmed
   claim if @state is not :spoiled { (@state is :waiting | :unused) == (@rig is none) }
   claim if @state is :spoiled and @wear.session is none { @rig is none }
@@ -44,7 +46,7 @@ pub type Specimen {
 pub Specimen is Json
 
 pub fn Specimen.new(label: Str) -> Specimen {
-  claim result.label == label and result.state is :waiting and result.wear.session is none
+  claim result.label == label and result.state is :waiting and not evidence.was_seen_fitted(result)
 
   // It's true to any seal that hasn't been pumped.
   claim every life: Size {
@@ -67,6 +69,10 @@ pub fn Specimen.spare(label: Str) -> Specimen {
 }
 
 pub fn Specimen.is_on(self, rig: Str) -> Bool { @state is :on_rig and @rig == rig }
+
+// A reading has shown it in its rig, though it may have been taken out since. Until then it has had
+// no strokes.
+pub fn Specimen.was_seen_fitted(self) -> Bool { @wear.session is not none }
 
 pub fn Specimen.is_unfinished(self) -> Bool { @state is :waiting | :on_rig }
 
@@ -119,24 +125,24 @@ pub fn Specimen.assign(edit self, rig: Str) {
 pub fn Specimen.stop_for_rig_fault(edit self) {
   require @state is :on_rig
   claim @label == old @label and @wear == old @wear and evidence.has_same_checks(old self, self)
-  claim if @wear.session is none {
-    @state is :waiting
-  } else {
+  claim if evidence.was_seen_fitted(self) {
     @state is :rig_fault and @rig == old @rig
+  } else {
+    @state is :waiting
   }
 
-  if @wear.session is none {
+  if @was_seen_fitted() {
+    @state = :rig_fault
+  } else {
     @rig = none
     @state = :waiting
-  } else {
-    @state = :rig_fault
   }
 }
 
 // A seal that has finished stays as it is. One that was never seen fitted counts as never started.
 pub fn Specimen.spoil(edit self) {
   if @state is not :waiting | :on_rig | :unused { return }
-  if @wear.session is none { @rig = none }
+  if not @was_seen_fitted() { @rig = none }
   @state = :spoiled
 }
 
@@ -170,7 +176,7 @@ pub fn Specimen.observe(edit self, status: Status, rules: Rules) {
   if @has_met_a_fault(status) { return @stop_for_rig_fault() }
 
   is_fitted = status.specimen == @label
-  @is_taken_out = not is_fitted and @wear.session is not none
+  @is_taken_out = not is_fitted and @was_seen_fitted()
   if not is_fitted { return }
   if @wear.is_miscount(status.reading()) { return @stop_for_rig_fault() }
 

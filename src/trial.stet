@@ -24,7 +24,8 @@ pub type Trial {
 
 pub Trial is Json { is_saved = true }
 
-data Place { design: Size, specimen: Size }
+// Where a specimen is in the trial's lists.
+data Position { design: Size, specimen: Size }
 
 // A rig holds at most one specimen of the designs that are undecided.
 spec fn no_rig_is_shared(designs: [Design]) -> Bool {
@@ -59,7 +60,7 @@ pub fn Trial.new(rules: Rules, take designs: List<Design>) -> Trial {
   }
 
   claim result.rules == rules and result.designs == designs
-  claim damage.cannot_arise_in(result.designs, result.rules)
+  claim damage.all_counts_can_arise(result.designs, result.rules)
 
   Trial { rules, designs }
 }
@@ -67,7 +68,10 @@ pub fn Trial.new(rules: Rules, take designs: List<Design>) -> Trial {
 pub fn Trial.add_spares(edit self, index: Size, labels: [Text]) {
   require index < @designs.size
   claim @rules == old @rules and only_changes(index, old @designs, @designs)
-  claim if damage.cannot_arise_in(old @designs, @rules) { damage.cannot_arise_in(@designs, @rules) }
+  claim if damage.all_counts_can_arise(old @designs, @rules) {
+    damage.all_counts_can_arise(@designs, @rules)
+  }
+
   claim @designs[index].name == (old @designs)[index].name
   claim @designs[index].survivors_needed == (old @designs)[index].survivors_needed
   claim @designs[index].specimens
@@ -85,7 +89,9 @@ pub fn Trial.amend(edit self, index: Size, spoiled: [Text]) {
   require index < @designs.size
   claim @rules == old @rules and have_same_terms(old @designs, @designs)
   claim only_changes(index, old @designs, @designs)
-  claim if damage.cannot_arise_in(old @designs, @rules) { damage.cannot_arise_in(@designs, @rules) }
+  claim if damage.all_counts_can_arise(old @designs, @rules) {
+    damage.all_counts_can_arise(@designs, @rules)
+  }
 
   // Spoiling never erases a leak, and never counts as one.
   claim failures(@designs[index]) == failures((old @designs)[index])
@@ -123,19 +129,20 @@ pub fn Trial.fault_of(self, status: Status) -> Text? {
   status.fault
 }
 
-fn Trial.place_on(self, rig: Str) -> Place? {
+// Finds the specimen that this rig holds, of the designs that are undecided.
+fn Trial.position_on(self, rig: Str) -> Position? {
   claim if result is none { is_free(@designs, rig) }
-  claim if result is some(place) {
-    place.design < @designs.size
-      and @designs[place.design].is_undecided()
-      and place.specimen < @designs[place.design].specimens.size
-      and @designs[place.design].specimens[place.specimen].is_on(rig)
+  claim if result is some(position) {
+    position.design < @designs.size
+      and @designs[position.design].is_undecided()
+      and position.specimen < @designs[position.design].specimens.size
+      and @designs[position.design].specimens[position.specimen].is_on(rig)
   }
 
   for index, candidate in @designs {
     if candidate.is_undecided()
         and candidate.specimens.find_where(each => each.is_on(rig)) is some(at) {
-      return Place { design: index, specimen: at }
+      return Position { design: index, specimen: at }
     }
   }
 
@@ -194,7 +201,10 @@ fn Trial.assign_next(edit self, rig: Str) -> Order {
 // Gives up on a rig that may never answer again, as if it had reported a fault.
 pub fn Trial.retire(edit self, rig: Str) {
   claim @rules == old @rules and have_same_terms(old @designs, @designs)
-  claim if damage.cannot_arise_in(old @designs, @rules) { damage.cannot_arise_in(@designs, @rules) }
+  claim if damage.all_counts_can_arise(old @designs, @rules) {
+    damage.all_counts_can_arise(@designs, @rules)
+  }
+
   claim every index, was in old @designs { failures(@designs[index]) == failures(was) }
   claim is_free(@designs, rig)
   claim every other: Text {
@@ -208,7 +218,7 @@ pub fn Trial.retire(edit self, rig: Str) {
     every at, was in tried.specimens {
       now = @designs[index].specimens[at]
       if holds(rig, tried, was) {
-        now.state == (if was.wear.session is none { :waiting } else { :rig_fault })
+        now.state == (if evidence.was_seen_fitted(was) { :rig_fault } else { :waiting })
           and now.wear == was.wear
           and evidence.has_same_checks(was, now)
       } else {
@@ -217,9 +227,9 @@ pub fn Trial.retire(edit self, rig: Str) {
     }
   }
 
-  place = @place_on(rig) else return
-  @designs[place.design].specimens[place.specimen].stop_for_rig_fault()
-  @designs[place.design].fill_places()
+  position = @position_on(rig) else return
+  @designs[position.design].specimens[position.specimen].stop_for_rig_fault()
+  @designs[position.design].fill_places()
 }
 
 // Returns the rigs that an undecided design is waiting on.
@@ -238,7 +248,9 @@ pub fn Trial.busy_rigs(self) -> List<Text> {
 // Takes in a rig's status, and returns what the rig should do now.
 pub fn Trial.step(edit self, status: Status, strokes_ahead: Strokes) -> Order {
   claim @rules == old @rules and have_same_terms(old @designs, @designs)
-  claim if damage.cannot_arise_in(old @designs, @rules) { damage.cannot_arise_in(@designs, @rules) }
+  claim if damage.all_counts_can_arise(old @designs, @rules) {
+    damage.all_counts_can_arise(@designs, @rules)
+  }
 
   // The rig's own specimen changes only as its status shows. Any other is left alone, unless it's
   // given to this rig, or a place in that specimen's design is filled.
@@ -329,8 +341,8 @@ pub fn Trial.step(edit self, status: Status, strokes_ahead: Strokes) -> Order {
     every tried in @designs { not has_work(tried) }
   }
 
-  if @place_on(status.rig) is some(place) {
-    edit held = @designs[place.design].specimens[place.specimen]
+  if @position_on(status.rig) is some(position) {
+    edit held = @designs[position.design].specimens[position.specimen]
     if status.specimen == held.label and held.wear.is_miscount(status.reading()) {
       @miscounted[status.rig] = status.session
     }
@@ -341,7 +353,7 @@ pub fn Trial.step(edit self, status: Status, strokes_ahead: Strokes) -> Order {
       return :pump(held.order_strokes(@rules, strokes_ahead) else return :check)
     }
 
-    @designs[place.design].fill_places()
+    @designs[position.design].fill_places()
   }
 
   if @fault_of(status) is none { @assign_next(status.rig) } else { :stop }

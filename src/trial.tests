@@ -195,8 +195,8 @@ test "wherever the power is cut, a seal that already leaks is never sent past th
 
 // Returns the label of the rig's specimen, once it has been seen fitted.
 fn Trial.running_on(self, rig: Str) -> Text? {
-  place = try @place_on(rig)
-  seal = @designs[place.design].specimens[place.specimen]
+  position = try @position_on(rig)
+  seal = @designs[position.design].specimens[position.specimen]
   if seal.wear.session is none { none } else { seal.label }
 }
 
@@ -352,7 +352,7 @@ test "spares and verdicts go as in a plain model, whatever is lost, spoiled or a
           }
         }
 
-        at = trial.place_on(rig.name)?.specimen else continue
+        at = trial.position_on(rig.name)?.specimen else continue
         model.states[at] = trial.bring_about(ending, rig.name, label_at(at))
         if model.states[at] is :rig_fault { model.replace(at) }
       }
