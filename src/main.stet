@@ -25,7 +25,7 @@ type Command =
   | report(folder: cli.File, ReportOptions)  // print the results so far, rounded with --round N
 
 data ReportOptions {
-  round_to: rounding.Step?,  // show counts of strokes as multiples of N
+  round_to: rounding.Multiple?,  // show counts of strokes as multiples of N
 }
 
 Options is cli.Cli { command as "COMMAND" }
@@ -63,9 +63,9 @@ fn lock_for(wanted: Plan, folder: Path) -> Store {
   disk
 }
 
-fn print_report(results: Trial, wanted: Plan, round_to: rounding.Step?) {
+fn print_report(results: Trial, wanted: Plan, round_to: rounding.Multiple?) {
   is_past_deadline = wanted.is_past_deadline(Clock.now())
-  io.write_stdout(report.text(results, is_past_deadline, round_to, wanted.new_spares(results)))
+  io.write_stdout(report.text(results, wanted.new_spares(results), is_past_deadline, round_to))
 }
 
 fn run_trial(runner: Worker) -> u8 {

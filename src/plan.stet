@@ -129,18 +129,12 @@ fn DesignPlan.begins_with(self, seals: [Specimen]) -> Bool {
   @labels().first_items(seals.size) == seals.map(each => each.label)
 }
 
-// Returns the spares that the trial lacks, under the name of their design.
-pub fn Plan.new_spares(self, results: Trial) -> Map<Text, List<Text>> {
-  var lacking = Map<Text, List<Text>>()
-  for index, planned in @designs {
-    labels = planned.spares_lacked_by(results.designs[index])
-    if not labels.is_empty() { lacking[planned.name] = labels }
-  }
-
-  lacking
+// Returns, for each design, the spares that have been added since the trial was saved.
+pub fn Plan.new_spares(self, results: Trial) -> List<List<Text>> {
+  List.filled_by(@designs.size, index => @designs[index].spares_lacked_by(results.designs[index]))
 }
 
-fn DesignPlan.spares_lacked_by(self, tried: Design) -> List<Name> {
+fn DesignPlan.spares_lacked_by(self, tried: Design) -> List<Text> {
   @spares[tried.specimens.size - @specimens.size..]
 }
 

@@ -1,114 +1,115 @@
 // Puts a trial into words.
 import unicode
-import ./design { Design }
-import ./rounding { Step }
+import ./design { Design, Verdict }
+import ./rounding { Multiple }
 import ./specimen { Rules, Specimen }
 import ./trial { Trial }
 
 // Why a design's unfinished specimens are unfinished.
 type Reason = in_progress | not_needed | deadline
 
-fn figure(count: u64) -> Text { "{count}".with_commas() }
-
-fn progress(seal: Specimen, step: Step) -> Text {
-  confirmed = "{figure(rounding.nearest(seal.wear.confirmed, step))} confirmed strokes"
-  if seal.sound_at == 0 { return "{confirmed}, not checked" }
-  "{confirmed}, sound at {figure(rounding.nearest(seal.sound_at, step))}"
+fn reason_for(tried: Design, is_past_deadline: Bool) -> Reason {
+  if not tried.is_undecided() { return :not_needed }
+  if is_past_deadline { :deadline } else { :in_progress }
 }
 
-// The counts are shown as multiples of `step`, but the wording goes by the exact ones.
-fn outcome(seal: Specimen, rules: Rules, reason: Reason, step: Step) -> Text {
+// How one design's seals are described. Their counts are rounded to `multiple`, but the words go by
+// the exact ones.
+type Wording { rules: Rules, reason: Reason, multiple: Multiple }
+
+fn figure(count: u64) -> Text { "{count}".with_commas() }
+
+fn Wording.progress(self, seal: Specimen) -> Text {
+  confirmed = "{figure(rounding.nearest(seal.wear.confirmed, @multiple))} confirmed strokes"
+  if seal.sound_at == 0 { return "{confirmed}, not checked" }
+  "{confirmed}, sound at {figure(rounding.nearest(seal.sound_at, @multiple))}"
+}
+
+fn Wording.outcome(self, seal: Specimen) -> Text {
   // A specimen that has been taken out is never called running, and no other is to be refitted.
   claim if seal.is_taken_out { not result.starts_with("running") }
   claim result.starts_with("to be refitted")
-    == (seal.is_taken_out and seal.is_unfinished() and reason is :in_progress)
+    == (seal.is_taken_out and seal.is_unfinished() and @reason is :in_progress)
 
   match seal.state {
     :survived => "survived {seal.wear.confirmed.with_commas()} strokes"
     :leaked => {
-      (low, high) = rounding.failure_range(seal, step)
-      doubt = if seal.surely_missed_target(rules) { "" } else { ", perhaps past the target" }
+      (low, high) = rounding.failure_range(seal, @multiple)
+      doubt = if seal.surely_missed_target(@rules) { "" } else { ", perhaps past the target" }
       "failed between {figure(low)} and {figure(high)} strokes{doubt}"
     }
-    :rig_fault => "stopped by a rig fault: {progress(seal, step)}"
-    :spoiled if seal.was_seen_fitted() => "spoiled: {progress(seal, step)}"
+    :rig_fault => "stopped by a rig fault: {@progress(seal)}"
+    :spoiled if seal.was_seen_fitted() => "spoiled: {@progress(seal)}"
     :spoiled => "spoiled"
     :unused => "unused spare"
-    :waiting | :on_rig => unfinished_outcome(seal, reason, step)
+    :waiting | :on_rig => @unfinished_outcome(seal)
   }
 }
 
-fn unfinished_outcome(seal: Specimen, reason: Reason, step: Step) -> Text {
-  match reason {
-    :in_progress if seal.is_taken_out => "to be refitted: {progress(seal, step)}"
-    :in_progress if seal.was_seen_fitted() => "running: {progress(seal, step)}"
+fn Wording.unfinished_outcome(self, seal: Specimen) -> Text {
+  match @reason {
+    :in_progress if seal.is_taken_out => "to be refitted: {@progress(seal)}"
+    :in_progress if seal.was_seen_fitted() => "running: {@progress(seal)}"
     :in_progress => if seal.state is :waiting { "waiting for a rig" } else { "to be fitted" }
-    :not_needed if seal.was_seen_fitted() => "no longer needed: {progress(seal, step)}"
+    :not_needed if seal.was_seen_fitted() => "no longer needed: {@progress(seal)}"
     :not_needed => "not needed"
-    :deadline if seal.was_seen_fitted() => "stopped by the deadline: {progress(seal, step)}"
+    :deadline if seal.was_seen_fitted() => "stopped by the deadline: {@progress(seal)}"
     :deadline => "not started by the deadline"
   }
 }
 
-fn row_of(seal: Specimen, rules: Rules, reason: Reason, step: Step) -> List<Text> {
-  origin = if seal.replaces is some(lost) { " (replaces {lost})" } else { "" }
-  ["  {seal.label}", seal.rig else "-", outcome(seal, rules, reason, step) + origin]
-}
+fn row(label: Str, rig: Text?, words: Str) -> List<Text> { ["  {label}", rig else "-", words] }
 
-fn new_spare_row(label: Str) -> List<Text> {
-  ["  {label}", "-", "new spare, not ready until the next run"]
-}
+fn Wording.seal_lines(self, seals: [Specimen], new_spares: [Text]) -> Text {
+  var rows = seals.map(seal => {
+    origin = if seal.replaces is some(lost) { " (replaces {lost})" } else { "" }
+    row(seal.label, seal.rig, @outcome(seal) + origin)
+  })
 
-fn section(
-  tried: Design,
-  new_spares: [Text],
-  rules: Rules,
-  is_past_deadline: Bool,
-  step: Step,
-) -> Text {
-  reason: Reason = if not tried.is_undecided() {
-    :not_needed
-  } else if is_past_deadline {
-    :deadline
-  } else {
-    :in_progress
+  for label in new_spares {
+    rows.push(row(label, none, "new spare, not ready until the next run"))
   }
 
-  var rows = tried.specimens.map(seal => row_of(seal, rules, reason, step))
-  for label in new_spares { rows.push(new_spare_row(label)) }
-  verdict = tried.verdict(rules, is_past_deadline).name
+  unicode.format_table(rows, [])
+}
+
+fn heading(tried: Design, verdict: Verdict) -> Text {
   tally = "{tried.survivors()} of {tried.places()} survived, {tried.survivors_needed} needed"
 
-  // The heading is a table of one cell, so that its name is made safe to print just as a label is.
-  heading: List<Text> = ["{tried.name}: {verdict} ({tally})"]
-  unicode.format_table([heading], []) + unicode.format_table(rows, [])
+  // It's a table of one cell, so that its name is made safe to print just as a label is.
+  cells: List<Text> = ["{tried.name}: {verdict.name} ({tally})"]
+  unicode.format_table([cells], [])
 }
 
-// `new_spares` has those that are only in the plan so far, under the name of their design.
+// `new_spares` has a list for each design, of the spares that are only in the plan so far.
 pub fn text(
   results: Trial,
+  new_spares: [List<Text>],
   is_past_deadline: Bool,
-  round_to: Step? = none,
-  new_spares: Map<Text, List<Text>> = Map(),
+  round_to: Multiple?,
 ) -> Text {
-  note = if round_to is some(step) {
-    " (counts rounded to multiples of {step.with_commas()})"
-  } else {
+  require new_spares.size == results.designs.size
+
+  rules = results.rules
+  multiple = round_to else rounding.exact
+  note = if round_to is none {
     ""
+  } else {
+    " (counts rounded to multiples of {multiple.with_commas()})"
   }
 
-  var report = "Target: {Int(results.rules.target_strokes).with_commas()} strokes{note}\n"
-  step = round_to else rounding.exact
-  for tried in results.designs {
-    labels = new_spares.get(tried.name) else []
-    report.add("\n{section(tried, labels, results.rules, is_past_deadline, step)}")
+  var report = "Target: {Int(rules.target_strokes).with_commas()} strokes{note}\n"
+  for index, tried in results.designs {
+    wording = Wording { rules, reason: reason_for(tried, is_past_deadline), multiple }
+    report.add("\n{heading(tried, tried.verdict(rules, is_past_deadline))}")
+    report.add(wording.seal_lines(tried.specimens, new_spares[index]))
   }
 
   report
 }
 
-// Returns a line for the log about each thing that one step has changed, apart from mere pumping.
-// The worker announces an assignment, when it asks for the fitting.
+// Returns a line for the log about each thing that a reading, or the start of a run, has changed,
+// apart from mere pumping. The worker announces an assignment, when it asks for the fitting.
 pub fn news(before: Trial, after: Trial) -> List<Text> {
   var lines = List<Text>()
   for index, tried in after.designs {
@@ -131,7 +132,10 @@ pub fn news(before: Trial, after: Trial) -> List<Text> {
 }
 
 fn change_in(was: Specimen, seal: Specimen, rules: Rules) -> Text? {
-  if seal.state != was.state { return outcome(seal, rules, :in_progress, rounding.exact) }
+  if seal.state != was.state {
+    return Wording { rules, reason: :in_progress, multiple: rounding.exact }.outcome(seal)
+  }
+
   if seal.sound_at != was.sound_at { return "sound at {seal.sound_at.with_commas()} strokes" }
   if not was.was_seen_fitted() or seal.wear.session == was.wear.session { return none }
 

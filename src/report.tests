@@ -27,12 +27,20 @@ fn Story.play(edit self, rounds: Int) {
   }
 }
 
+fn Story.report(self, is_past_deadline: Bool, round_to: Multiple? = none) -> Text {
+  without_new_spares(@results, is_past_deadline, round_to)
+}
+
+fn without_new_spares(results: Trial, is_past_deadline: Bool, round_to: Multiple? = none) -> Text {
+  text(results, results.designs.map(_ => List<Text>()), is_past_deadline, round_to)
+}
+
 test "unfinished specimens are told apart from failures, before the deadline and after it" {
   var story = Story.new([("L1", 9999), ("L2", 9999), ("L3", 9999), ("L4", 9999)], 2)
   story.play(5)
   story.rigs.break_down("south")
   story.play(1)
-  expect text(story.results, false) == """
+  expect story.report(false) == """
     Target: 2,000 strokes
 
     Leather: undecided (0 of 4 survived, 2 needed)
@@ -42,7 +50,7 @@ test "unfinished specimens are told apart from failures, before the deadline and
       L4  -      waiting for a rig
 
     """
-  expect text(story.results, true) == """
+  expect story.report(true) == """
     Target: 2,000 strokes
 
     Leather: inconclusive (0 of 4 survived, 2 needed)
@@ -59,7 +67,7 @@ test "a failure's range is widened by the strokes that a reset lost" {
   story.play(2)
   story.rigs.cut_power("north")
   story.play(9)
-  expect text(story.results, true) == """
+  expect story.report(true) == """
     Target: 2,000 strokes
 
     Leather: failed (0 of 3 survived, 3 needed)
@@ -81,7 +89,7 @@ test "a leak that may have come after the target doesn't fail the design" {
   story.play(2)
   story.rigs.cut_power("north")
   story.play(20)
-  expect text(story.results, false) == """
+  expect story.report(false) == """
     Target: 2,000 strokes
 
     Leather: inconclusive (0 of 1 survived, 1 needed)
@@ -99,7 +107,7 @@ test "a power cut straight after a check doesn't hide a leak that came before th
   }
 
   story.play(9)
-  expect text(story.results, false) == """
+  expect story.report(false) == """
     Target: 2,000 strokes
 
     Leather: failed (0 of 1 survived, 1 needed)
@@ -126,8 +134,7 @@ fn Story.suffer(edit self, rig: RigName, mishap: Mishap) {
 fn Story.expect_report_of_last_readings(self) {
   tried = @results.designs[0]
   for is_past_deadline in [false, true] {
-    rows =
-      text(@results, is_past_deadline).lines().last_items(tried.specimens.size).map(row => "{row}")
+    rows = @report(is_past_deadline).lines().last_items(tried.specimens.size).map(row => "{row}")
     for at, seal in tried.specimens {
       is_under_way = tried.is_undecided()
         and not is_past_deadline
@@ -167,7 +174,7 @@ fn report_of(designs: [(Text, List<Text>)], rig: Str) -> Text {
   }))
 
   _ = results.step(empty(rig), 100)
-  text(results, false)
+  without_new_spares(results, false)
 }
 
 test "whatever the names, there's one heading for each design and one line for each specimen" (
@@ -202,17 +209,15 @@ test "the label that a spare replaces can't add a line, or reach the terminal as
   var results = Trial.new(rules, [Design { name: "Leather", survivors_needed: 1, specimens }])
   results.amend(0, [lost])
 
-  report = text(results, false)
+  report = without_new_spares(results, false)
   expect report.lines().size == 5 and report.contains("waiting for a rig (replaces L1�")
   expect report.chars.all(each => each == '\n' or not each.is_unsafe_to_print())
 }
 
 test "a new spare's label can't add a line, or reach the terminal as a control" (label: Text) {
   results = Story.new([("L1", 0)], 1).results
-  var new_spares = Map<Text, List<Text>>()
-  new_spares["Leather"] = ["S1\n{label}"]
-
-  report = text(results, false, none, new_spares)
+  new_spares: List<Text> = ["S1\n{label}"]
+  report = text(results, [new_spares], is_past_deadline: false, round_to: none)
   expect report.lines().size == 5 and report.contains("  S1�")
   expect report.chars.all(each => each == '\n' or not each.is_unsafe_to_print())
 }
@@ -220,19 +225,19 @@ test "a new spare's label can't add a line, or reach the terminal as a control" 
 test "a rounded range still holds the failure, where the nearest multiples wouldn't" {
   var story = Story.new([("L1", 1100)], 1)
   story.play(20)
-  for (step, range) in [
+  for (multiple, range) in [
     (1, "1,000 and 2,000"),
     (300, "900 and 2,100"),  // These are the nearest multiples.
     (600, "600 and 2,400"),  // The nearest are 1,200 and 1,800.
     (1500, "0 and 3,000"),   // The nearest are both 1,500.
     (5000, "0 and 5,000"),   // The nearest are both 0.
   ] {
-    expect text(story.results, false, step).ends_with("failed between {range} strokes\n")
+    expect story.report(false, multiple).ends_with("failed between {range} strokes\n")
   }
 }
 
 // Returns the exact report's line as it should be rounded, going by its words alone.
-fn rounded_by_hand(line: Str, step: Int) -> Text {
+fn rounded_by_hand(line: Str, multiple: Int) -> Text {
   if not line.starts_with("  ") or line.contains("survived") { return line }
 
   words = line.split(' ').list()
@@ -243,8 +248,8 @@ fn rounded_by_hand(line: Str, step: Int) -> Text {
       continue
     }
 
-    below = count - count % step
-    above = if below == count { count } else { below + step }
+    below = count - count % multiple
+    above = if below == count { count } else { below + multiple }
     shown = match words[at - 1] {
       "between" => below
       "and" => above
@@ -257,10 +262,10 @@ fn rounded_by_hand(line: Str, step: Int) -> Text {
   rounded.join(" ")
 }
 
-type SmallStep = Int where 1 <= it <= 5000
+type SmallMultiple = Int where 1 <= it <= 5000
 
 test "rounding changes only the first line's note and the counts on the seals' lines" (
-  step: SmallStep,
+  multiple: SmallMultiple,
   mishaps: List<(RigName, Mishap)>,
 ) {
   var story = Story.new([("L1", 9999), ("L2", 1200), ("L3", 2100), ("L4", 9999)], 2)
@@ -269,9 +274,9 @@ test "rounding changes only the first line's note and the counts on the seals' l
     story.play(3)
     for is_past_deadline in [false, true] {
       var expected =
-        text(story.results, is_past_deadline).lines().map(line => rounded_by_hand(line, step))
-      expected[0] += " (counts rounded to multiples of {step.with_commas()})"
-      expect text(story.results, is_past_deadline, step) == expected.join("\n") + "\n"
+        story.report(is_past_deadline).lines().map(line => rounded_by_hand(line, multiple))
+      expected[0] += " (counts rounded to multiples of {multiple.with_commas()})"
+      expect story.report(is_past_deadline, multiple) == expected.join("\n") + "\n"
     }
   }
 }

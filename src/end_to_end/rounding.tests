@@ -74,7 +74,7 @@ test "a report rounds its counts only when it's asked to, and saves nothing" {
   })
 }
 
-test "the largest step still leaves a failure within its range" {
+test "the coarsest rounding still leaves a failure within its range" {
   with_plan(long_plan(), () => {
     _ = write_long_trial()
     rounded = run_command("report trial --round 4294967295")
