@@ -59,8 +59,13 @@ pub spec fn all_counts_can_arise(designs: [Design], rules: Rules) -> Bool {
   }
 }
 
-// `Trial.new` claims that all its counts can arise, and each method that changes a trial claims to
-// keep that true. So the program's own counts are never taken for damage, short of `max_count`
+// A change adds no damage: if all the counts could arise before it, they still can.
+pub spec fn adds_none(before: [Design], after: [Design], rules: Rules) -> Bool {
+  if all_counts_can_arise(before, rules) { all_counts_can_arise(after, rules) } else { true }
+}
+
+// `Trial.new` claims that all its counts can arise, and each method that changes a trial claims
+// `adds_none`. So the program's own counts are never taken for damage, short of `max_count`
 // strokes in doubt.
 pub proof fn real_counts_are_accepted(seal: Specimen, rules: Rules) {
   require counts_can_arise(seal, rules) and seal.wear.unconfirmed <= max_count

@@ -96,12 +96,8 @@ pub fn Design.verdict(self, rules: Rules, is_past_deadline: Bool) -> Verdict {
         < @survivors_needed)
   }
 
-  // It's called failed only if it would have fallen short with perfect rigs and endless time.
-  claim if result is :failed {
-    @places() - @specimens.count(each => each.state is :leaked) < @survivors_needed
-  }
-
-  // It's called failed exactly when too many have leaked that can't have been past the target.
+  // It's called failed exactly when too many have leaked that can't have been past the target. So
+  // it would have fallen short even with perfect rigs and endless time.
   claim (result is :failed)
     == (@places() - @specimens.count(each => is_sure_failure(each, rules)) < @survivors_needed)
 

@@ -1,15 +1,13 @@
 // The whole state of a trial, and the choice of each rig's next order. It uses no ports.
 import json { Json }
-import ./allocation {
-  has_rig, has_work, have_same_terms, holds, is_assigned, is_free, is_order_for, was_fair_choice,
-}
+import ./allocation { has_rig, have_same_terms, holds, is_free, was_fair_choice }
 import ./damage
 import ./design { Design }
 import ./evidence
 import ./places
 import ./protocol { Order, Status }
+import ./reading
 import ./specimen { Rules, Specimen, Strokes }
-import ./truth
 
 pub type Trial {
   pub readonly rules: Rules,
@@ -68,10 +66,7 @@ pub fn Trial.new(rules: Rules, take designs: List<Design>) -> Trial {
 pub fn Trial.add_spares(edit self, index: Size, labels: [Text]) {
   require index < @designs.size
   claim @rules == old @rules and only_changes(index, old @designs, @designs)
-  claim if damage.all_counts_can_arise(old @designs, @rules) {
-    damage.all_counts_can_arise(@designs, @rules)
-  }
-
+  claim damage.adds_none(old @designs, @designs, @rules)
   claim @designs[index].name == (old @designs)[index].name
   claim @designs[index].survivors_needed == (old @designs)[index].survivors_needed
   claim @designs[index].specimens
@@ -89,9 +84,7 @@ pub fn Trial.amend(edit self, index: Size, spoiled: [Text]) {
   require index < @designs.size
   claim @rules == old @rules and have_same_terms(old @designs, @designs)
   claim only_changes(index, old @designs, @designs)
-  claim if damage.all_counts_can_arise(old @designs, @rules) {
-    damage.all_counts_can_arise(@designs, @rules)
-  }
+  claim damage.adds_none(old @designs, @designs, @rules)
 
   // Spoiling never erases a leak, and never counts as one.
   claim failures(@designs[index]) == failures((old @designs)[index])
@@ -201,11 +194,8 @@ fn Trial.assign_next(edit self, rig: Str) -> Order {
 // Gives up on a rig that may never answer again, as if it had reported a fault.
 pub fn Trial.retire(edit self, rig: Str) {
   claim @rules == old @rules and have_same_terms(old @designs, @designs)
-  claim if damage.all_counts_can_arise(old @designs, @rules) {
-    damage.all_counts_can_arise(@designs, @rules)
-  }
-
-  claim every index, was in old @designs { failures(@designs[index]) == failures(was) }
+  claim damage.adds_none(old @designs, @designs, @rules)
+  claim have_same_failures(old @designs, @designs)
   claim is_free(@designs, rig)
   claim every other: Text {
     if is_free(old @designs, other) { is_free(@designs, other) }
@@ -248,97 +238,28 @@ pub fn Trial.busy_rigs(self) -> List<Text> {
 // Takes in a rig's status, and returns what the rig should do now.
 pub fn Trial.step(edit self, status: Status, strokes_ahead: Strokes) -> Order {
   claim @rules == old @rules and have_same_terms(old @designs, @designs)
-  claim if damage.all_counts_can_arise(old @designs, @rules) {
-    damage.all_counts_can_arise(@designs, @rules)
-  }
+  claim damage.adds_none(old @designs, @designs, @rules)
 
-  // The rig's own specimen changes only as its status shows. Any other is left alone, unless it's
-  // given to this rig, or a place in that specimen's design is filled.
-  claim every index, tried in old @designs {
-    every at, was in tried.specimens {
-      now = @designs[index].specimens[at]
-      if holds(status.rig, tried, was) {
-        evidence.follows_from(was, now, status, @rules)
-          and evidence.remembers_orders(
-            was,
-            now,
-            if result is :pump(stop_at) { stop_at } else { none },
-          )
-          and truth.stays_true(was, now, status, @rules)
-      } else {
-        now == was
-          or is_assigned(status.rig, was, now)
-          or (has_rig(tried, status.rig) and places.is_handover(was, now))
-      }
-    }
-  }
-
+  // What it may change.
+  claim reading.follows_the_evidence(old @designs, @designs, status, result, @rules)
+  claim reading.leaves_others_alone(old @designs, @designs, status.rig)
+  claim reading.keeps_verdicts(old @designs, @designs)
+  claim reading.marks_only_miscounts(old @designs, status, old @miscounted, @miscounted)
   claim places.uses_spares(old @designs, @designs)
 
-  // Every order but `stop` is for the specimen that the rig now holds, of an undecided design.
-  claim (result is :stop) == is_free(@designs, status.rig)
-  claim every tried in @designs {
-    every seal in tried.specimens {
-      if holds(status.rig, tried, seal) {
-        is_order_for(seal, result, status, @rules, strokes_ahead)
-      }
-    }
-  }
+  // What the rig is told.
+  claim reading.orders_its_own_specimen(@designs, status, result, @rules, strokes_ahead)
+  claim reading.works_once_fitted(old @designs, @designs, status, result)
+  claim reading.assigns_fairly(old @designs, @designs, status, @miscounted, result)
 
-  // It isn't kept waiting for a specimen that it has already fitted.
-  claim every index, tried in old @designs {
-    every at, was in tried.specimens {
-      if holds(status.rig, tried, was)
-          and status.specimen == was.label
-          and @designs[index].specimens[at].state is :on_rig {
-        result is :pump(_) | :check
-      }
-    }
-  }
-
-  // Only a healthy rig is given a specimen. That's the first one waiting, of a fair choice of
-  // design.
-  claim every index, tried in old @designs {
-    every at, was in tried.specimens {
-      if was.state is :waiting | :unused
-          and @designs[index].specimens[at].state is not :waiting | :unused {
-        result == :fit(was.label)
-          and status.fault is none
-          and @miscounted.get(status.rig) != status.session
-          and was_fair_choice(@designs, index, status.rig)
-          and every earlier in tried.specimens[..at] { earlier.state is not :waiting }
-          and every earlier in @designs[index].specimens[..at] { earlier.state is not :waiting }
-      }
-    }
-  }
-
-  // A rig is marked for a miscount of its own specimen, and for nothing else.
-  claim every rig: Text {
-    has_miscounted = rig == status.rig and any tried in old @designs {
-      any was in tried.specimens {
-        holds(rig, tried, was) and evidence.shows_miscount(status, was)
-      }
-    }
-
-    @miscounted.get(rig) == if has_miscounted { status.session } else { (old @miscounted).get(rig) }
-  }
-
-  // A design that has its verdict never changes again.
-  claim every index, was in old @designs {
-    if not was.is_undecided() { @designs[index] == was }
+  // A healthy rig is left idle only if there's no work for it.
+  claim if result is :stop and reading.is_healthy(status, @miscounted) {
+    reading.has_no_work(@designs)
   }
 
   // A rig that reports a fault is stopped, and adds nothing to any design's failures.
   claim if status.fault is not none {
-    result is :stop
-      and every index, was in old @designs { failures(@designs[index]) == failures(was) }
-  }
-
-  // A healthy rig is left idle only if no undecided design has a specimen waiting.
-  claim if result is :stop
-      and status.fault is none
-      and @miscounted.get(status.rig) != status.session {
-    every tried in @designs { not has_work(tried) }
+    result is :stop and have_same_failures(old @designs, @designs)
   }
 
   if @position_on(status.rig) is some(position) {
@@ -361,6 +282,10 @@ pub fn Trial.step(edit self, status: Status, strokes_ahead: Strokes) -> Order {
 
 spec fn only_changes(changed: Int, was: [Design], now: [Design]) -> Bool {
   now.size == was.size and every index, tried in was { index == changed or now[index] == tried }
+}
+
+spec fn have_same_failures(was: [Design], now: [Design]) -> Bool {
+  now.size == was.size and every index, tried in was { failures(now[index]) == failures(tried) }
 }
 
 spec fn failures(of: Design) -> Int { of.specimens.count(each => each.state is :leaked) }
