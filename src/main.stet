@@ -49,6 +49,8 @@ fn Options.folder(self) -> Path {
   }
 }
 
+// Only `settings.load` may take the rigs' URLs from a file, and its function can't capture
+// anything. So the folder can't be passed in, and is read from the command line again.
 fn read_plan() -> Plan {
   settings.load(() => settings.read_json<Plan>("{cli.given<Options>().folder()}/plan.json"))
 }
@@ -100,6 +102,8 @@ fn carry_out(options: Options, wanted: Plan) -> u8 {
   // A run that's refused the lock leaves the rigs alone.
   claim before Worker.run(_) { Store.lock returned _ }
 
+  // `report` calls no rig, but making their clients is what checks their URLs. So both commands
+  // refuse a bad one, before they touch the saved trial.
   rigs = wanted.rigs.filter(each => not each.is_retired).map(each => Rig.new(each))
   match options.command {
     :run(_) => run_trial(Worker { wanted, rigs, disk: lock_for(wanted, options.folder()) })

@@ -39,6 +39,8 @@ pub data Plan is Json {
     not designs.is_empty(), "needs at least one design",
     are_distinct(rigs.map(rig => rig.name)), "two rigs have the same name",
     are_distinct(designs.map(each => each.name)), "two designs have the same name",
+    // The second of these covers the first, which is here so that its message needn't speak of
+    // spares when two specimens clash.
     are_distinct(designs.flat_map(each => each.specimens)), "two specimens have the same label",
     are_distinct(designs.flat_map(each => each.labels())),
     "two specimens or spares have the same label"
@@ -121,8 +123,12 @@ pub fn Plan.check_against(self, saved: Trial) {
   if not saved.busy_rigs().all(name => @rigs.any(rig => rig.name == name)) { fail Mismatch.rigs }
 }
 
+// Returns the name, the survivors needed and the specimens that the design was planned with.
 fn plan_of(tried: Design) -> (Text, Int, List<Text>) {
-  (tried.name, tried.survivors_needed, tried.specimens[..tried.places()].map(each => each.label))
+  // The plan's specimens come first, and there are as many as there are places. Some may since have
+  // given their places to spares, so `has_place` wouldn't find them.
+  planned = tried.specimens[..tried.places()]
+  (tried.name, tried.survivors_needed, planned.map(each => each.label))
 }
 
 fn DesignPlan.begins_with(self, seals: [Specimen]) -> Bool {
